@@ -1,0 +1,14 @@
+# Notes
+
+## Open questions
+- **What does "absorb" mean?** We take it to be the most that a departure can be late without making any other departure late, or itself in a later repeat. A late arrival alone doesn't count.
+- **Which loop is "tightest"?** We take the one with the least slack for each repeat that it spans, since that one sheds lateness slowest and sets the shortest workable period. The loop with the least slack in total may be another.
+- **May two events wait for each other, with gaps of zero?** That breaks no gap, but neither event could go first, so we reject it and name the events.
+
+## Rules that must always hold
+1. A predicted delay is the same, to the second, as I'd get by working through the events one by one.
+2. No tram leaves before its scheduled time.
+3. A timetable that breaks one of its own minimum gaps is rejected, and I'm told the events of every broken gap. One that keeps a gap exactly is accepted.
+4. If the report says that a departure absorbs so much lateness, then that much delays no other departure, and one second more does.
+5. The loop that's called tightest is really in my timetable, and no loop is tighter.
+6. If I'm told that more slack in a gap would save so much lateness, then making that change saves just that much.
