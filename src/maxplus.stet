@@ -75,6 +75,47 @@ pub fn product(left: Table, right: Table) -> Table {
   out
 }
 
+// Turns a table of single steps into one of the heaviest chains of one step or more. The diagonal
+// then holds the heaviest loops.
+//
+// This is Floyd and Warshall's method on tiles. Each round lets chains pass through 64 more nodes,
+// so the whole takes the work of just one product.
+pub fn Table.close(edit self) {
+  require @rows == @columns
+
+  size = @rows
+  across = tiles_for(size)
+  var onward = List.filled(across, empty_tile)
+  for k in 0..across {
+    // Find the chains that leave this round's nodes, after any number of steps among them.
+    first = k * across
+    height = min(side, size - k * side)
+    among = closed_tile(@tiles[first + k], height)
+    onward.copy_from(@tiles[first..first + across])
+    is_used = onward.map(tile => has_chain(tile))
+    raise_band(edit onward, among, @tiles[first..first + across], is_used, height)
+
+    // Join them to the chains that lead to those nodes.
+    @tiles.parallel_chunks(across, (start, edit band) => {
+      inward = copy band[k]
+      raise_band(edit band, inward, onward, is_used, min(side, size - start / across * side))
+    })
+  }
+}
+
+// No weight is positive, so a heaviest chain needs no more steps than there are nodes. Each
+// squaring doubles the steps that are covered.
+fn closed_tile(steps: Tile, nodes: Size) -> Tile {
+  var chains = steps, covered = 1
+  while covered < nodes {
+    half = copy chains
+    raise_tile(edit chains, half, half, nodes)
+    covered *= 2
+  }
+
+  chains
+}
+
 // Raises a row of tiles by `left` times another row of tiles. Most events only lead to later ones,
 // so many tiles are empty, and those are skipped.
 fn raise_band(edit band: [Tile], left: Tile, right: [Tile], is_used: [Bool], height: Size) {

@@ -72,3 +72,35 @@ test "the lightest chain that fits is kept" {
 }
 
 expect product(Table.new(0, 0), Table.new(0, 0)).rows == 0
+
+fn plain_closure(steps: Grid) -> Grid {
+  var chains = steps
+  for via in 0..chains.size {
+    for i in 0..chains.size {
+      for j in 0..chains.size {
+        chains[i][j] = heavier(chains[i][j], chains[i][via], chains[via][j])
+      }
+    }
+  }
+
+  chains
+}
+
+test "a closure equals the plain one" (size: Extent, spacing: u8, seed: u64) {
+  var rng = random.new(seed)
+  steps = any_grid(edit rng, size.size, size.size, 1 + Int(spacing) % 80)
+  var chains = table_of(steps)
+  chains.close()
+  expect chains == table_of(plain_closure(steps))
+}
+
+test "a ring is followed all the way round, however it crosses the tiles" {
+  size = each(2, 64, 65, 137)
+  stride = each(1, 67)
+  var ring = Table.new(size, size)
+  for i in 0..size { ring.raise(i, (i + stride) % size, -1) }
+  ring.close()
+  for i in 0..size {
+    for steps in 1..=size { expect ring.get(i, (i + steps * stride) % size) == -steps }
+  }
+}
