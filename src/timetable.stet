@@ -1,0 +1,106 @@
+// A repeating timetable, which is only accepted if it keeps its own minimum gaps.
+import graph
+import ./times { Seconds }
+
+pub type Period = Int where 1 <= it <= times.max_seconds
+
+// A number of repeats. This is as many as the shortest period has in a week.
+pub type Repeats = Int where 0 <= it <= times.max_seconds
+
+pub type Kind = departure | arrival
+
+// `time` is when the event is scheduled in the first repeat.
+pub data Event { name: Text, kind: Kind, time: Seconds }
+
+// Event `to`, that many `repeats` later, can't happen until `minimum` after event `from`.
+pub data Gap {
+  from: Size,
+  to: Size,
+  minimum: Seconds,
+  repeats: Repeats = 0,
+  reason: Text = "",
+  line: Size = 0,
+}
+
+// A timetable as it was written, before its gaps are checked.
+pub data Draft { period: Period, events: List<Event>, gaps: List<Gap> }
+  where every gap in gaps { gap.from < events.size and gap.to < events.size }
+
+pub data BrokenGaps { gaps: List<Gap> }
+
+// Each of these events waits for the one before it, and the first for the last, all in one repeat.
+pub data Deadlock { events: List<Size> }
+
+// Events are in order of time, and each comes after all that it waits for in its own repeat.
+pub type Timetable {
+  pub readonly period: Period,
+  pub readonly events: List<Event>,
+  pub readonly gaps: List<Gap>,
+}
+  where every gap in gaps {
+    gap.from < events.size
+      and gap.to < events.size
+      and (gap.repeats > 0 or gap.from < gap.to)
+      and scheduled_gap(period, events, gap) >= gap.minimum
+  }
+
+// The time that the timetable leaves between a gap's events.
+pub fn scheduled_gap(period: Period, events: [Event], gap: Gap) -> Int {
+  require gap.from < events.size and gap.to < events.size
+
+  events[gap.to].time - events[gap.from].time + gap.repeats * period
+}
+
+// A tram that kept to the timetable would reach the gap's second event too soon.
+spec fn is_broken(draft: Draft, gap: Gap) -> Bool {
+  (some(first), some(second)) =
+    (draft.events.get(gap.from), draft.events.get(gap.to)) else return false
+
+  first.time + gap.minimum > second.time + gap.repeats * draft.period
+}
+
+pub fn Timetable.new(draft: Draft) -> Timetable {
+  // A timetable is rejected for its gaps just when it breaks one, and then all of those are given.
+  claim (fails BrokenGaps) == draft.gaps.any(gap => is_broken(draft, gap))
+  claim if fails BrokenGaps { gaps } { gaps == draft.gaps.filter(gap => is_broken(draft, gap)) }
+
+  broken = draft.gaps.filter(gap => scheduled_gap(draft.period, draft.events, gap) < gap.minimum)
+  if not broken.is_empty() { fail BrokenGaps { gaps: broken } }
+
+  order = running_order(draft)
+  var place = List.filled(order.size, 0)
+  for at, event in order { place[event] = at }
+  Timetable {
+    period: draft.period,
+    events: order.map(event => draft.events[event]),
+    gaps: draft.gaps.map(gap => Gap { ..gap, from: place[gap.from], to: place[gap.to] }),
+  }
+}
+
+// No kept gap goes back in time, so a stable sort by time leaves each event after those it waits
+// for.
+fn running_order(draft: Draft) -> List<u32> {
+  var waits_for = List.filled(draft.events.size, List<Int>())
+  for gap in draft.gaps {
+    if gap.repeats == 0 { waits_for[gap.to].push(gap.from) }
+  }
+
+  order = graph.Graph.of_lists(waits_for).reverse_toposort() catch cycle {
+    fail Deadlock { events: cycle.nodes.reversed().map(event => Size(event)) }
+  }
+
+  order.sorted_by(event => draft.events[event].time)
+}
+
+// How late a gap's first event can be before it holds up the second.
+pub fn Timetable.slack(self, gap: Gap) -> Size {
+  scheduled_gap(@period, @events, gap) - gap.minimum
+}
+
+pub fn Timetable.scheduled(self, event: Size, repeat: Size) -> Size {
+  @events[event].time + repeat * @period
+}
+
+pub fn Timetable.is_departure(self, event: Size) -> Bool { @events[event].kind is :departure }
+
+pub fn Timetable.find(self, name: Str) -> Size? { @events.find_where(event => event.name == name) }

@@ -1,0 +1,38 @@
+fn draft_of(event_times: [Seconds], gaps: List<Gap>) -> Draft {
+  events = List.filled_by(event_times.size, i => Event {
+    name: "e{i}",
+    kind: :departure,
+    time: event_times[i],
+  })
+
+  Draft { period: 600, events, gaps }
+}
+
+test "a gap that's kept exactly is accepted, and one second more is rejected" {
+  kept = Gap { from: 1, to: 0, minimum: 500, repeats: 1 }
+  timetable = Timetable(draft_of([0, 100], [kept]))
+  expect timetable.slack(timetable.gaps[0]) == 0
+
+  broken = Gap { ..kept, minimum: 501 }
+  backward = Gap { from: 1, to: 0, minimum: 0 }
+  _ = Timetable(draft_of([0, 100], [broken, kept, backward])) catch BrokenGaps(e) {
+    expect e.gaps == [broken, backward]
+    return
+  }
+
+  panic("the timetable was accepted")
+}
+
+test "events are put in order of time, and then after those that they wait for" {
+  timetable = Timetable(draft_of([60, 60, 0, 60], [Gap { from: 1, to: 0, minimum: 0 }]))
+  expect timetable.events.map(event => event.name) == ["e2", "e1", "e0", "e3"]
+  expect timetable.gaps == [Gap { from: 1, to: 2, minimum: 0 }]
+}
+
+test "events that wait for each other are rejected" {
+  gaps: List<Gap> = [Gap { from: 1, to: 2, minimum: 0 }, Gap { from: 2, to: 1, minimum: 0 }]
+  expect Timetable(draft_of([0, 60, 60], gaps)) fails Deadlock { events: [2, 1] }
+  expect Timetable(draft_of([0], [Gap { from: 0, to: 0, minimum: 0 }])) fails Deadlock {
+    events: [0],
+  }
+}
