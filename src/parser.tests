@@ -1,0 +1,42 @@
+const sample = "\u{feff}# A shuttle\r\ngap in out 2m +1 \"turn tram #7\" # tight\n\nrepeat\t10m\ndepart out 9:00 # early\narrive in 9:07:30\ngap out in 7m"
+
+test "every part of the format is read" {
+  draft = parse(sample)
+  expect draft.period == 600
+  expect draft.events == [
+    Event { name: "out", kind: :departure, time: 32_400 },
+    Event { name: "in", kind: :arrival, time: 32_850 },
+  ]
+  expect draft.gaps == [
+    Gap { from: 1, to: 0, minimum: 120, repeats: 1, reason: "turn tram #7", line: 2 },
+    Gap { from: 0, to: 1, minimum: 420, line: 7 },
+  ]
+}
+
+fn mistake_in(line: Str) -> Text {
+  _ = parse("repeat 10m\ndepart a 9:00\n{line}") catch Mistake(e) { return "{e.line}: {e.message}" }
+  "accepted"
+}
+
+expect mistake_in("leave b 9:00") == "3: expected repeat, depart, arrive or gap"
+expect mistake_in("repeat 5m") == "3: there's already a repeat line"
+expect mistake_in("arrive a 9:05") == "3: there's already an event a"
+expect mistake_in("arrive b") == "3: expected a line such as: arrive NAME 14:05"
+expect mistake_in("arrive b 9") == "3: 9 isn't a time such as 14:05 or 14:05:30, up to 168:00"
+expect mistake_in("arrive b 9:05 \"x\"") == "3: only a gap has a reason in quotes"
+expect mistake_in("arrive \u{1b}[2J 9:05") == "3: there's a control character"
+expect mistake_in("gap a a") == "3: expected a line such as: gap FROM TO 4m30s +1 \"reason\""
+expect mistake_in("gap a b 1m") == "3: there's no event b"
+expect mistake_in("gap a a -1m +1") == "3: -1m isn't a length such as 4m30s, up to 168h"
+expect mistake_in("gap a a 4m 30s") == "3: 30s isn't a number of repeats such as +1, up to +604800"
+expect mistake_in("gap a a 4m \"turn") == "3: the reason has no closing quote"
+expect mistake_in("gap a a 4m \"turn\" +1") == "3: the reason has to come last"
+expect parse("repeat 0s") fails Mistake { line: 1, .. }
+expect parse("") fails NoPeriod {}
+
+test "damaged input is read or refused, without a panic" (position: u16, new_byte: u8?) {
+  var input = copy sample.bytes
+  index = Int(position) % input.size
+  if new_byte is some(byte) { input[index] = byte } else { input.truncate(index) }
+  _ = parse(input.utf8_lossy()) catch _ { return }
+}
