@@ -40,6 +40,12 @@ pub fn Table.get(self, row: Size, column: Size) -> Weight {
   @tiles[@tile_index(row, column)][row % side][column % side]
 }
 
+pub fn Table.column_max(self, column: Size) -> Int {
+  var heaviest = no_chain
+  for row in 0..@rows { heaviest = max(heaviest, Int(@get(row, column))) }
+  heaviest
+}
+
 // Raises an entry to `weight`, unless it's already as high.
 pub fn Table.raise(edit self, row: Size, column: Size, weight: Int) {
   require row < @rows and column < @columns and weight <= 0

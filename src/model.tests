@@ -1,0 +1,80 @@
+// Made-up timetables, and the plain event-by-event calculation that the other tests compare with.
+// It works in clock times, and calls none of the program's calculations.
+import random
+import ./timetable { Draft, Event, Gap, Kind, Timetable }
+
+pub table Scale | events: Size | gaps: Size {
+  single        | 1            | 2
+  small         | 4            | 6
+  sparse        | 9            | 8
+  busy          | 7            | 24
+  two_tiles     | 70           | 150
+}
+
+// Times are coarse and slack is often 0, so that ties and loops with no slack are common. Events
+// may be spread over more than one period.
+pub fn any_timetable(scale: Scale, seed: u64) -> Timetable {
+  var rng = random.new(seed), events = List<Event>(), gaps = List<Gap>()
+  period = 60 * (1 + rng.below(10))
+  for i in 0..scale.events {
+    kind = if rng.below(3) == 0 { Kind.arrival } else { Kind.departure }
+    events.push(Event { name: "e{i}", kind, time: 30 * rng.below(12) })
+  }
+
+  for _ in 0..scale.gaps {
+    (from, to) = (rng.below(events.size), rng.below(events.size))
+    var repeats = if rng.below(3) == 0 { rng.below(4) } else { 0 }
+    var room = events[to].time + repeats * period - events[from].time
+    while room < 0 or (repeats == 0 and room == 0 and from >= to) {
+      repeats += 1
+      room += period
+    }
+
+    slack = if rng.below(4) == 0 { 0 } else { rng.below(min(room, 150) + 1) }
+    gaps.push(Gap { from, to, minimum: room - slack, repeats })
+  }
+
+  Timetable(Draft { period, events, gaps })
+}
+
+// Returns when each event happens, by repeat and then by event. `held` has events of the first
+// repeat, and how late each is. A gap from before the first repeat holds nobody up, as all was on
+// time then.
+pub fn event_by_event(
+  timetable: Timetable,
+  held: [(Int, Int)],
+  last_repeat: Int,
+) -> List<List<Int>> {
+  var actual = List<List<Int>>()
+  for repeat in 0..=last_repeat {
+    actual.push(timetable.events.map(event => event.time + repeat * timetable.period))
+    for (event, late) in held {
+      actual[0][event] = max(actual[0][event], timetable.events[event].time + late)
+    }
+
+    var has_moved = true
+    while has_moved {
+      has_moved = false
+      for gap in timetable.gaps {
+        if gap.repeats > repeat { continue }
+        ready = actual[repeat - gap.repeats][gap.from] + gap.minimum
+        if ready > actual[repeat][gap.to] {
+          actual[repeat][gap.to] = ready
+          has_moved = true
+        }
+      }
+    }
+  }
+
+  actual
+}
+
+// The same, as seconds late.
+pub fn lateness(timetable: Timetable, held: [(Int, Int)], last_repeat: Int) -> List<List<Int>> {
+  var late = event_by_event(timetable, held, last_repeat)
+  for repeat in 0..late.size {
+    for at, event in timetable.events { late[repeat][at] -= event.time + repeat * timetable.period }
+  }
+
+  late
+}
