@@ -1,20 +1,58 @@
 // The command line. Only this module reads or writes anything.
 import cli
 import io
+import ./forecast { Forecast, Incident }
 import ./rejection { Rejection }
-import ./times
+import ./render
+import ./times { Seconds }
 import ./timetable { Timetable }
 
 // Shows how a late tram delays others, and where slack would help.
 type Command =
   | check(timetable: cli.FileOrDash)  // check that a timetable keeps its own gaps
+  // follow incidents, each as EVENT=5m
+  | delay(timetable: cli.FileOrDash, incidents: Holdups, DelayOptions)
+
+data DelayOptions {
+  // follow the repeats that begin within this time
+  horizon: Length = Length { seconds: 24 * 3600 },
+}
 
 Command is cli.Cli
+DelayOptions is cli.Cli { horizon as "--for LENGTH" }
+
+data Length { seconds: Seconds }
+
+Length is Shown {
+  fn text(self) -> Text { times.length_text(@seconds) }
+}
+
+Length is FromText {
+  misfit = "must be a length such as 4m30s, up to 168h"
+  fn read(text: Str) -> Length? { Length { seconds: try times.parse_length(text) } }
+}
+
+// An incident as it's typed, before its event is looked up.
+data Holdup { name: Text, late: Length }
+type Holdups = List<Holdup> where it.size > 0
+
+Holdup is Shown {
+  fn text(self) -> Text { "{@name}={@late}" }
+}
+
+Holdup is FromText {
+  misfit = "must be an event and how late it is, such as 5-uni=4m30s, up to 168h"
+  fn read(text: Str) -> Holdup? {
+    (name, late) = text.cut_last('=')
+    Holdup { name, late: Length { seconds: try times.parse_length(try late) } }
+  }
+}
 
 const exit_rejected = 1
 const exit_bad_request = 2
 const exit_output_lost = 3
 
+type BadRequest { message: Text }
 type OutputLost { cause: Text }
 
 fn load(file: cli.FileOrDash) -> Timetable {
@@ -27,14 +65,21 @@ fn print(text: Str) {
   io.with_stdout(add => add(text)) catch e { fail OutputLost { cause: e.text() } }
 }
 
+fn delay(timetable: Timetable, holdups: [Holdup], options: DelayOptions) -> Text {
+  incidents = holdups.map(holdup => Incident {
+    event: timetable.find(holdup.name)
+      else fail BadRequest { message: "there's no event {holdup.name}" },
+    late: holdup.late.seconds,
+  })
+
+  last_repeat = options.horizon.seconds / timetable.period
+  render.delays(timetable, Forecast(timetable, incidents, last_repeat), last_repeat)
+}
+
 fn run(command: Command) {
   match command {
-    :check(file) => {
-      timetable = load(file)
-      events = timetable.events.size.with_noun("event", "events")
-      gaps = timetable.gaps.size.with_noun("gap", "gaps")
-      print("{events} and {gaps}, every {times.length_text(timetable.period)}. No gap is broken.\n")
-    }
+    :check(file) => print(render.summary(load(file)))
+    :delay(file, holdups, options) => print(delay(load(file), holdups, options))
   }
 }
 
@@ -48,6 +93,7 @@ fn main() -> u8 {
   run(command) catch e {
     return match e {
       Rejection(rejected) => complain(exit_rejected, rejected.messages)
+      BadRequest(request) => complain(exit_bad_request, [request.message])
       io.Error(cause) => complain(exit_bad_request, ["{cause}"])
       OutputLost(lost) => complain(exit_output_lost, ["the output is incomplete: {lost.cause}"])
     }

@@ -35,7 +35,7 @@ test "check accepts a sound timetable" with scenarios {
 }
 
 test "every command names the events of every broken gap" with scenarios {
-  command = each("check -", "check broken")
+  command = each("check broken", "delay - out=1m")
   input = shuttle.replace("7m", "8m1s") + "\ngap in out 0s"
   with_tool(() => {
     write_file("broken", input)
@@ -72,5 +72,49 @@ test "a reader that goes away ends the tool with 141" with scenarios {
     process = start_command("check shuttle")
     process.close_output()
     expect process.wait_for_exit(1m) == 141
+  })
+}
+
+test "a delay spreads through a vehicle, track and a crew" with scenarios {
+  with_tool(() => {
+    expect run_command("delay malvern 5-malvern=5m") == printed("""
+      Scheduled  Predicted   Late  Event         Held up by
+      14:00:00   14:05:00      5m  5-malvern     the incident
+      14:28:00   14:32:00      4m  5-anzac       5-malvern (running time)
+      14:30:00   14:33:30   3m30s  72-anzac      5-anzac (shared track)
+      14:48:00   14:50:00      2m  5-uni-in      5-anzac (running time)
+      14:50:00   14:52:30   2m30s  72-uni-in     72-anzac (running time)
+      14:52:00   14:54:30   2m30s  5-uni         72-uni-in (driver changes to route 5)
+      14:56:00   14:56:30     30s  72-uni        5-uni (shared terminus)
+      15:37:00   15:38:00      1m  5-malvern-in  5-uni (running time)
+      15:40:00   15:40:30     30s  5-malvern     5-malvern-in (turn the tram)
+
+      6 departures are late, by 16m in all.
+      Everything is on time after 15:40:30.
+      """)
+  })
+}
+
+test "a delay that outlasts --for says so" with scenarios {
+  with_tool(() => {
+    expect run_command("delay shuttle out=5m in=4m30s --for 9m59s") == printed("""
+      Scheduled  Predicted   Late  Event  Held up by
+      09:00:00   09:05:00      5m  out    the incident
+      09:08:00   09:12:30   4m30s  in     the incident
+
+      1 departure is late, by 5m in all.
+      Trams are still late after 1 repeat, which is as far as this looks. See --for.
+      """)
+  })
+}
+
+test "an incident has to name an event, and can't make it early" with scenarios {
+  with_tool(() => {
+    expect run_command("delay shuttle out=0s") == printed("Everything is on time.")
+    expect run_command("delay shuttle up=1m") == refused(2, "there's no event up")
+    expect run_command("delay shuttle out=-1m") == refused(
+      2,
+      "INCIDENTS must be an event and how late it is, such as 5-uni=4m30s, up to 168h (see --help)",
+    )
   })
 }

@@ -1,0 +1,52 @@
+// The text that each command prints.
+import unicode
+import ./forecast { Forecast }
+import ./times { clock_text, length_text }
+import ./timetable { Gap, Timetable }
+
+pub fn summary(timetable: Timetable) -> Text {
+  events = timetable.events.size.with_noun("event", "events")
+  gaps = timetable.gaps.size.with_noun("gap", "gaps")
+  "{events} and {gaps}, every {length_text(timetable.period)}. No gap is broken.\n"
+}
+
+fn reason(gap: Gap) -> Text {
+  if gap.reason.is_empty() { "gap on line {gap.line}" } else { gap.reason }
+}
+
+pub fn delays(timetable: Timetable, forecast: Forecast, last_repeat: Size) -> Text {
+  latest = forecast.delays.max_by(delay => delay.predicted) else return "Everything is on time.\n"
+  var rows: List<List<Text>> = [["Scheduled", "Predicted", "Late", "Event", "Held up by"]]
+  var departures = 0, total = 0
+  for delay in forecast.delays.sorted_by(delay => delay.scheduled) {
+    rows.push([
+      clock_text(delay.scheduled),
+      clock_text(delay.predicted),
+      length_text(delay.late()),
+      timetable.events[delay.event].name,
+      if delay.cause is some(at) {
+        cause_text(timetable, timetable.gaps[at])
+      } else {
+        "the incident"
+      },
+    ])
+    if timetable.is_departure(delay.event) {
+      departures += 1
+      total += delay.late()
+    }
+  }
+
+  ending = if forecast.recovers {
+    "Everything is on time after {clock_text(latest.predicted)}."
+  } else {
+    followed = (last_repeat + 1).with_noun("repeat", "repeats")
+    "Trams are still late after {followed}, which is as far as this looks. See --for."
+  }
+
+  unicode.format_table(rows, [:left, :left, :right])
+    + "\n{departures.with_noun("departure is", "departures are")} late, by {length_text(total)} in all.\n{ending}\n"
+}
+
+fn cause_text(timetable: Timetable, gap: Gap) -> Text {
+  "{timetable.events[gap.from].name} ({reason(gap)})"
+}
