@@ -1,6 +1,7 @@
 // The command line. Only this module reads or writes anything.
 import cli
 import io
+import ./advice
 import ./forecast { Forecast, Incident }
 import ./rejection { Rejection }
 import ./render
@@ -16,10 +17,12 @@ type Command =
 data DelayOptions {
   // follow the repeats that begin within this time
   horizon: Length = Length { seconds: 24 * 3600 },
+  // how much more slack to try in each gap
+  extra: Length = Length { seconds: 60 },
 }
 
 Command is cli.Cli
-DelayOptions is cli.Cli { horizon as "--for LENGTH" }
+DelayOptions is cli.Cli { horizon as "--for LENGTH", extra as "--slack LENGTH" }
 
 data Length { seconds: Seconds }
 
@@ -73,7 +76,9 @@ fn delay(timetable: Timetable, holdups: [Holdup], options: DelayOptions) -> Text
   })
 
   last_repeat = options.horizon.seconds / timetable.period
-  render.delays(timetable, Forecast(timetable, incidents, last_repeat), last_repeat)
+  forecast = Forecast(timetable, incidents, last_repeat)
+  savings = advice.savings(timetable, forecast, options.extra.seconds)
+  render.delays(timetable, forecast, last_repeat) + render.savings(timetable, savings)
 }
 
 fn run(command: Command) {

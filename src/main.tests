@@ -91,6 +91,16 @@ test "a delay spreads through a vehicle, track and a crew" with scenarios {
 
       6 departures are late, by 16m in all.
       Everything is on time after 15:40:30.
+
+      Where slack would help, if just one minimum gap were shorter:
+      Saves  Shorter by  Gap
+         4m          1m  5-malvern -> 5-anzac (running time)
+         3m          1m  5-anzac -> 72-anzac (shared track)
+         2m          1m  72-anzac -> 72-uni-in (running time)
+         2m          1m  72-uni-in -> 5-uni (driver changes to route 5)
+        30s          1m  5-uni -> 5-malvern-in (running time)
+        30s          1m  5-malvern-in -> 5-malvern (turn the tram)
+        30s          1m  5-uni -> 72-uni (shared terminus)
       """)
   })
 }
@@ -116,5 +126,15 @@ test "an incident has to name an event, and can't make it early" with scenarios 
       2,
       "INCIDENTS must be an event and how late it is, such as 5-uni=4m30s, up to 168h (see --help)",
     )
+  })
+}
+
+test "--slack can't shorten a gap by more than its minimum" with scenarios {
+  with_tool(() => {
+    expect run_command("delay shuttle in=3m --for 10m --slack 5m").stdout.ends_with("""
+      Saves  Shorter by  Gap
+         2m          2m  in -> out (turn the tram)
+
+      """)
   })
 }

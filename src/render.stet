@@ -1,8 +1,12 @@
 // The text that each command prints.
 import unicode
+import ./advice { Saving }
 import ./forecast { Forecast }
 import ./times { clock_text, length_text }
 import ./timetable { Gap, Timetable }
+
+// How many of the best places for slack are listed.
+const savings_shown = 10
 
 pub fn summary(timetable: Timetable) -> Text {
   events = timetable.events.size.with_noun("event", "events")
@@ -49,4 +53,24 @@ pub fn delays(timetable: Timetable, forecast: Forecast, last_repeat: Size) -> Te
 
 fn cause_text(timetable: Timetable, gap: Gap) -> Text {
   "{timetable.events[gap.from].name} ({reason(gap)})"
+}
+
+fn gap_name(timetable: Timetable, gap: Gap) -> Text {
+  "{timetable.events[gap.from].name} -> {timetable.events[gap.to].name} ({reason(gap)})"
+}
+
+pub fn savings(timetable: Timetable, best_first: [Saving]) -> Text {
+  if best_first.is_empty() { return "" }
+  var rows: List<List<Text>> = [["Saves", "Shorter by", "Gap"]]
+  for saving in best_first.first_items(savings_shown) {
+    gap = timetable.gaps[saving.gap]
+    rows.push([
+      length_text(saving.saves),
+      length_text(saving.shortened_by),
+      gap_name(timetable, gap),
+    ])
+  }
+
+  "\nWhere slack would help, if just one minimum gap were shorter:\n"
+    + unicode.format_table(rows, [:right, :right])
 }
