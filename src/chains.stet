@@ -17,6 +17,9 @@ fn heaviest_chains(timetable: Timetable, includes: fn(Gap) -> Bool) -> Table {
   chains
 }
 
+// The heaviest chain from each event to any repeat of each event, however far ahead.
+pub fn across_all_repeats(timetable: Timetable) -> Table { heaviest_chains(timetable, _ => true) }
+
 // Extends chains through the timetable, a repeat at a time. Each row of `start` is a separate
 // origin, and has the weights with which it reaches the events of repeat 0. `visit` gets the same
 // for each repeat up to `last_repeat` that any chain reaches.

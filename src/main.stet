@@ -3,6 +3,7 @@ import cli
 import io
 import ./advice
 import ./forecast { Forecast, Incident }
+import ./margins
 import ./rejection { Rejection }
 import ./render
 import ./times { Seconds }
@@ -11,8 +12,15 @@ import ./timetable { Timetable }
 // Shows how a late tram delays others, and where slack would help.
 type Command =
   | check(timetable: cli.FileOrDash)  // check that a timetable keeps its own gaps
+  // show what each departure can absorb
+  | report(timetable: cli.FileOrDash, ReportOptions)
   // follow incidents, each as EVENT=5m
   | delay(timetable: cli.FileOrDash, incidents: Holdups, DelayOptions)
+
+data ReportOptions {
+  // count the departures that this much lateness reaches
+  late: Length = Length { seconds: 300 },
+}
 
 data DelayOptions {
   // follow the repeats that begin within this time
@@ -22,6 +30,7 @@ data DelayOptions {
 }
 
 Command is cli.Cli
+ReportOptions is cli.Cli { late as "--late LENGTH" }
 DelayOptions is cli.Cli { horizon as "--for LENGTH", extra as "--slack LENGTH" }
 
 data Length { seconds: Seconds }
@@ -68,6 +77,11 @@ fn print(text: Str) {
   io.with_stdout(add => add(text)) catch e { fail OutputLost { cause: e.text() } }
 }
 
+fn report(timetable: Timetable, options: ReportOptions) -> Text {
+  late = options.late.seconds
+  render.summary(timetable) + render.margins(timetable, margins.margins(timetable, late), late)
+}
+
 fn delay(timetable: Timetable, holdups: [Holdup], options: DelayOptions) -> Text {
   incidents = holdups.map(holdup => Incident {
     event: timetable.find(holdup.name)
@@ -84,6 +98,7 @@ fn delay(timetable: Timetable, holdups: [Holdup], options: DelayOptions) -> Text
 fn run(command: Command) {
   match command {
     :check(file) => print(render.summary(load(file)))
+    :report(file, options) => print(report(load(file), options))
     :delay(file, holdups, options) => print(delay(load(file), holdups, options))
   }
 }

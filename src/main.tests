@@ -35,7 +35,7 @@ test "check accepts a sound timetable" with scenarios {
 }
 
 test "every command names the events of every broken gap" with scenarios {
-  command = each("check broken", "delay - out=1m")
+  command = each("check broken", "report -", "delay - out=1m")
   input = shuttle.replace("7m", "8m1s") + "\ngap in out 0s"
   with_tool(() => {
     write_file("broken", input)
@@ -136,5 +136,37 @@ test "--slack can't shorten a gap by more than its minimum" with scenarios {
          2m          2m  in -> out (turn the tram)
 
       """)
+  })
+}
+
+test "the report lists the most fragile departures first" with scenarios {
+  with_tool(() => {
+    expect run_command("report malvern") == printed("""
+      10 events and 15 gaps, every 20m. No gap is broken.
+
+      How much lateness each departure can absorb, least first:
+      Time      Departure      Absorbs  Then holds up  Returns above  5m reaches
+      14:08:00  5-anzac            30s  72-anzac               4m30s           5
+      14:00:00  5-malvern           1m  5-anzac                4m30s           5
+      14:10:00  72-anzac            1m  5-uni                  4m30s           5
+      14:12:00  5-uni               2m  5-malvern              4m30s           5
+      14:14:00  72-camberwell       2m  72-anzac               9m30s           2
+      14:16:00  72-uni           4m30s  72-camberwell          9m30s           1
+      """)
+  })
+}
+
+test "a report with no loop, or no events" with scenarios {
+  with_tool(() => {
+    input = "repeat 1h\ndepart a 9:00\ndepart b 9:10\ngap a b 1m"
+    expect run_command("report - --late 9m1s", input: input) == printed("""
+      2 events and 1 gap, every 1h. No gap is broken.
+
+      How much lateness each departure can absorb, least first:
+      Time      Departure  Absorbs  Then holds up  Returns above  9m1s reaches
+      09:00:00  a               9m  b                      never             1
+      09:10:00  b              any  -                      never             0
+      """)
+    expect run_command("report -", input: "repeat 1h").stdout.contains("There are no departures.")
   })
 }

@@ -2,7 +2,8 @@
 import unicode
 import ./advice { Saving }
 import ./forecast { Forecast }
-import ./times { clock_text, length_text }
+import ./margins { Margin }
+import ./times { Seconds, clock_text, length_text }
 import ./timetable { Gap, Timetable }
 
 // How many of the best places for slack are listed.
@@ -73,4 +74,26 @@ pub fn savings(timetable: Timetable, best_first: [Saving]) -> Text {
 
   "\nWhere slack would help, if just one minimum gap were shorter:\n"
     + unicode.format_table(rows, [:right, :right])
+}
+
+pub fn margins(timetable: Timetable, all: [Margin], trial_late: Seconds) -> Text {
+  if all.is_empty() { return "\nThere are no departures.\n" }
+  reaches = "{length_text(trial_late)} reaches"
+  var rows: List<List<Text>> = [
+    ["Time", "Departure", "Absorbs", "Then holds up", "Returns above", reaches],
+  ]
+  for margin in all.sorted_by(margin => (margin.limit is none, margin.limit?.absorbs else 0)) {
+    event = timetable.events[margin.departure]
+    rows.push([
+      clock_text(event.time),
+      event.name,
+      margin.limit.map(limit => length_text(limit.absorbs)) else "any",
+      margin.limit.map(limit => timetable.events[limit.holds_up].name) else "-",
+      margin.loop_slack.map(slack => length_text(slack)) else "never",
+      "{margin.reaches}",
+    ])
+  }
+
+  "\nHow much lateness each departure can absorb, least first:\n"
+    + unicode.format_table(rows, [:left, :left, :right, :left, :right, :right])
 }
