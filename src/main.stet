@@ -3,6 +3,7 @@ import cli
 import io
 import ./advice
 import ./forecast { Forecast, Incident }
+import ./loops
 import ./margins
 import ./rejection { Rejection }
 import ./render
@@ -12,7 +13,7 @@ import ./timetable { Timetable }
 // Shows how a late tram delays others, and where slack would help.
 type Command =
   | check(timetable: cli.FileOrDash)  // check that a timetable keeps its own gaps
-  // show what each departure can absorb
+  // show what each departure can absorb, and the tightest loop
   | report(timetable: cli.FileOrDash, ReportOptions)
   // follow incidents, each as EVENT=5m
   | delay(timetable: cli.FileOrDash, incidents: Holdups, DelayOptions)
@@ -79,7 +80,9 @@ fn print(text: Str) {
 
 fn report(timetable: Timetable, options: ReportOptions) -> Text {
   late = options.late.seconds
-  render.summary(timetable) + render.margins(timetable, margins.margins(timetable, late), late)
+  render.summary(timetable)
+    + render.margins(timetable, margins.margins(timetable, late), late)
+    + render.tightest_loop(timetable, loops.tightest(timetable))
 }
 
 fn delay(timetable: Timetable, holdups: [Holdup], options: DelayOptions) -> Text {

@@ -139,7 +139,7 @@ test "--slack can't shorten a gap by more than its minimum" with scenarios {
   })
 }
 
-test "the report lists the most fragile departures first" with scenarios {
+test "the report lists the most fragile departures first, and the tightest loop" with scenarios {
   with_tool(() => {
     expect run_command("report malvern") == printed("""
       10 events and 15 gaps, every 20m. No gap is broken.
@@ -152,6 +152,18 @@ test "the report lists the most fragile departures first" with scenarios {
       14:12:00  5-uni               2m  5-malvern              4m30s           5
       14:14:00  72-camberwell       2m  72-anzac               9m30s           2
       14:16:00  72-uni           4m30s  72-camberwell          9m30s           1
+
+      The tightest loop, where slack would help most in the long run:
+      Minimum  Slack  Gap
+          27m     1m  5-malvern -> 5-anzac (running time)
+        1m30s    30s  5-anzac -> 72-anzac (shared track)
+          19m     1m  72-anzac -> 72-uni-in (running time)
+           2m     0s  72-uni-in -> 5-uni (driver changes to route 5)
+       43m30s  1m30s  5-uni -> 5-malvern-in (running time)
+        2m30s    30s  5-malvern-in -> 5-malvern (turn the tram)
+
+      It needs 1h35m30s of the 1h40m in 5 repeats. A delay on it shrinks by only 4m30s each time round.
+      With these gaps, no timetable could repeat in less than 19m6s.
       """)
   })
 }
@@ -166,7 +178,18 @@ test "a report with no loop, or no events" with scenarios {
       Time      Departure  Absorbs  Then holds up  Returns above  9m1s reaches
       09:00:00  a               9m  b                      never             1
       09:10:00  b              any  -                      never             0
+
+      There's no loop of dependencies, so every delay dies out.
       """)
     expect run_command("report -", input: "repeat 1h").stdout.contains("There are no departures.")
+  })
+}
+
+test "a loop with no slack never recovers" with scenarios {
+  input = shuttle.replace("7m", "8m")
+  with_tool(() => {
+    expect run_command("report -", input: input).stdout.contains("a delay on it never dies out")
+    expect run_command("delay - out=1s", input: input).stdout
+      .contains("still late after 145 repeats")
   })
 }

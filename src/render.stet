@@ -2,6 +2,7 @@
 import unicode
 import ./advice { Saving }
 import ./forecast { Forecast }
+import ./loops { Loop }
 import ./margins { Margin }
 import ./times { Seconds, clock_text, length_text }
 import ./timetable { Gap, Timetable }
@@ -96,4 +97,30 @@ pub fn margins(timetable: Timetable, all: [Margin], trial_late: Seconds) -> Text
 
   "\nHow much lateness each departure can absorb, least first:\n"
     + unicode.format_table(rows, [:left, :left, :right, :left, :right, :right])
+}
+
+pub fn tightest_loop(timetable: Timetable, found: Loop?) -> Text {
+  tightest = found else return "\nThere's no loop of dependencies, so every delay dies out.\n"
+  var rows: List<List<Text>> = [["Minimum", "Slack", "Gap"]]
+  for at in tightest.gaps {
+    gap = timetable.gaps[at]
+    rows.push([
+      length_text(gap.minimum),
+      length_text(timetable.slack(gap)),
+      gap_name(timetable, gap),
+    ])
+  }
+
+  lap = tightest.repeats * timetable.period
+  required = lap - tightest.slack
+  recovery = if tightest.slack == 0 {
+    "It has no slack, so a delay on it never dies out."
+  } else {
+    "A delay on it shrinks by only {length_text(tightest.slack)} each time round."
+  }
+
+  "\nThe tightest loop, where slack would help most in the long run:\n"
+    + unicode.format_table(rows, [:right, :right])
+    + "\nIt needs {length_text(required)} of the {length_text(lap)} in {tightest.repeats.with_noun("repeat", "repeats")}. {recovery}\n"
+    + "With these gaps, no timetable could repeat in less than {length_text(required.ceil_div(tightest.repeats))}.\n"
 }
