@@ -5,7 +5,8 @@
 // never positive. All chains between the same two scheduled times are given the same time, so the
 // heaviest of them is the one that requires the most.
 import ./maxplus { Table, Weight }
-import ./timetable { Gap, Timetable }
+import ./times
+import ./timetable { Gap, Repeats, Timetable }
 
 fn heaviest_chains(timetable: Timetable, includes: fn(Gap) -> Bool) -> Table {
   var chains = Table.new(timetable.events.size, timetable.events.size)
@@ -61,4 +62,32 @@ pub fn follow(
   }
 
   goes_on
+}
+
+// The longest chain from each event to each event a fixed number of repeats later.
+pub type Longest { weights: Table, repeats: Size }
+
+// Looking no more than a week ahead keeps every chain's weight far above `no_chain`.
+pub fn is_in_reach(timetable: Timetable, repeats: Repeats) -> Bool {
+  repeats * timetable.period <= times.max_seconds
+}
+
+pub fn Longest.new(timetable: Timetable, repeats: Repeats) -> Longest {
+  require is_in_reach(timetable, repeats)
+
+  size = timetable.events.size
+  var start = Table.new(size, size), weights = Table.new(size, size)
+  for event in 0..size { start.raise(event, event, 0) }
+  _ = follow(timetable, start, repeats, maxplus.no_chain, (repeat, reached) => {
+    if repeat == repeats { weights = reached }
+  })
+
+  Longest { weights, repeats }
+}
+
+// The time that the longest chain requires, or none if there's no chain.
+pub fn Longest.required(self, timetable: Timetable, from: Size, to: Size) -> Int? {
+  weight = Int(@weights.get(from, to))
+  if weight == maxplus.no_chain { return none }
+  timetable.scheduled(to, @repeats) - timetable.scheduled(from, 0) + weight
 }

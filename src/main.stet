@@ -2,13 +2,14 @@
 import cli
 import io
 import ./advice
+import ./chains
 import ./forecast { Forecast, Incident }
 import ./loops
 import ./margins
 import ./rejection { Rejection }
 import ./render
 import ./times { Seconds }
-import ./timetable { Timetable }
+import ./timetable { Repeats, Timetable }
 
 // Shows how a late tram delays others, and where slack would help.
 type Command =
@@ -17,6 +18,8 @@ type Command =
   | report(timetable: cli.FileOrDash, ReportOptions)
   // follow incidents, each as EVENT=5m
   | delay(timetable: cli.FileOrDash, incidents: Holdups, DelayOptions)
+  // print the longest chain between every two events, as CSV in seconds
+  | chains(timetable: cli.FileOrDash, ChainsOptions)
 
 data ReportOptions {
   // count the departures that this much lateness reaches
@@ -30,9 +33,14 @@ data DelayOptions {
   extra: Length = Length { seconds: 60 },
 }
 
+data ChainsOptions {
+  repeats: Repeats = 1,  // how many repeats later the chains end
+}
+
 Command is cli.Cli
 ReportOptions is cli.Cli { late as "--late LENGTH" }
 DelayOptions is cli.Cli { horizon as "--for LENGTH", extra as "--slack LENGTH" }
+ChainsOptions is cli.Cli { repeats as "--repeats N" }
 
 data Length { seconds: Seconds }
 
@@ -98,11 +106,23 @@ fn delay(timetable: Timetable, holdups: [Holdup], options: DelayOptions) -> Text
   render.delays(timetable, forecast, last_repeat) + render.savings(timetable, savings)
 }
 
+fn print_chains(timetable: Timetable, options: ChainsOptions) {
+  if not chains.is_in_reach(timetable, options.repeats) {
+    fail BadRequest { message: "--repeats can't look more than 168h ahead" }
+  }
+
+  longest = chains.Longest(timetable, options.repeats)
+  io.with_stdout(add => render.longest_chains(timetable, longest, add)) catch e {
+    fail OutputLost { cause: e.text() }
+  }
+}
+
 fn run(command: Command) {
   match command {
     :check(file) => print(render.summary(load(file)))
     :report(file, options) => print(report(load(file), options))
     :delay(file, holdups, options) => print(delay(load(file), holdups, options))
+    :chains(file, options) => print_chains(load(file), options)
   }
 }
 

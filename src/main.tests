@@ -35,7 +35,7 @@ test "check accepts a sound timetable" with scenarios {
 }
 
 test "every command names the events of every broken gap" with scenarios {
-  command = each("check broken", "report -", "delay - out=1m")
+  command = each("check broken", "report -", "chains -", "delay - out=1m")
   input = shuttle.replace("7m", "8m1s") + "\ngap in out 0s"
   with_tool(() => {
     write_file("broken", input)
@@ -191,5 +191,16 @@ test "a loop with no slack never recovers" with scenarios {
     expect run_command("report -", input: input).stdout.contains("a delay on it never dies out")
     expect run_command("delay - out=1s", input: input).stdout
       .contains("still late after 145 repeats")
+  })
+}
+
+test "chains prints the required time between every two events" with scenarios {
+  with_tool(() => {
+    expect run_command("chains shuttle --repeats 0") == printed("from,out,in\nout,0,420\nin,,0")
+    expect run_command("chains -", input: shuttle.replace("out", "a,b"))
+      == printed("from,\"a,b\",in\n\"a,b\",540,960\nin,120,540")
+    expect run_command("chains shuttle --repeats 1008").stdout.contains("out,544320,544740")
+    expect run_command("chains shuttle --repeats 1009")
+      == refused(2, "--repeats can't look more than 168h ahead")
   })
 }
