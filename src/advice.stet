@@ -15,8 +15,10 @@ pub fn savings(timetable: Timetable, forecast: Forecast, extra: Seconds) -> List
   // A gap that's no delay's cause can't help, as every delay would still have its cause.
   causes = Set.of(forecast.delays.filter_map(delay => delay.cause)).keys()
   trials = causes.map(gap => Saving { gap, shortened_by: min(extra, timetable.gaps[gap].minimum) })
+  longest_link = forecast.links.map(link => link.to - link.from).max() else 0
+  ring_size = 1 << longest_link.bit_width()
   batches = parallel.filled_by(trials.size.ceil_div(lanes), batch => {
-    replay(timetable, forecast, trials[batch * lanes..].first_items(lanes))
+    replay(timetable, forecast, trials[batch * lanes..].first_items(lanes), ring_size)
   })
 
   batches
@@ -25,30 +27,41 @@ pub fn savings(timetable: Timetable, forecast: Forecast, extra: Seconds) -> List
 }
 
 // More slack makes nothing later, so only the forecast's own delays and links can matter.
-simd fn replay(timetable: Timetable, forecast: Forecast, trials: [Saving]) -> List<Saving> {
-  require trials.size <= lanes
+simd fn replay(
+  timetable: Timetable,
+  forecast: Forecast,
+  trials: [Saving],
+  ring_size: Size,
+) -> List<Saving> {
+  require trials.size <= lanes and ring_size.is_power_of_two()
 
   var gaps = [i32(-1); lanes], extra = [i32(0); lanes]
   for k, trial in trials {
     (gaps[k], extra[k]) = (i32(trial.gap), i32(trial.shortened_by))
   }
 
-  var late = forecast.given.map(given => [i32(given); lanes])
-  for link in forecast.links {
-    (gap, slack) = (i32(link.gap), i32(link.slack))
-    before = copy late[link.from]
-    var after = late[link.to]
-    for k in 0..lanes {
-      after[k] = max(after[k], before[k] - slack - if gaps[k] == gap { extra[k] } else { 0 })
+  // Only the delays that are within a link's reach are held, in a ring that can stay in the cache.
+  var ring = List.filled(ring_size, [i32(0); lanes])
+  var saves = [0; lanes], next_link = 0
+  for at, delay in forecast.delays {
+    var late = replace(edit ring[at & (ring_size - 1)], [0; lanes])
+    given = i32(forecast.given[at])
+    for k in 0..lanes { late[k] = max(late[k], given) }
+    if timetable.is_departure(delay.event) {
+      was_late = delay.late()
+      for k in 0..lanes { saves[k] += was_late - late[k] }
     }
 
-    late[link.to] = after
-  }
+    while forecast.links.get(next_link) is some(link) and link.from == at {
+      (gap, slack) = (i32(link.gap), i32(link.slack))
+      var after = ring[link.to & (ring_size - 1)]
+      for k in 0..lanes {
+        after[k] = max(after[k], late[k] - slack - if gaps[k] == gap { extra[k] } else { 0 })
+      }
 
-  var saves = [0; lanes]
-  for at, delay in forecast.delays {
-    if not timetable.is_departure(delay.event) { continue }
-    for k in 0..lanes { saves[k] += delay.late() - late[at][k] }
+      ring[link.to & (ring_size - 1)] = after
+      next_link += 1
+    }
   }
 
   List.filled_by(trials.size, k => Saving { ..trials[k], saves: saves[k] })
