@@ -1,7 +1,7 @@
 // Finds the tightest loop of dependencies, which is the one with the least slack for each repeat
 // that it spans. The arithmetic is exact, so there's no rounding to pick the wrong one of two close
 // loops.
-import ./timetable { Timetable }
+import ./timetable { Gap, Timetable }
 
 // `gaps` are positions in the timetable's list. Each starts where the one before it ends, and the
 // first starts at the loop's earliest event. `slack` and `repeats` are their totals.
@@ -11,8 +11,80 @@ fn Loop.is_tighter_than(self, other: Loop) -> Bool {
   i128(@slack) * other.repeats < i128(other.slack) * @repeats
 }
 
+spec fn is_chain(timetable: Timetable, gaps: [Gap]) -> Bool {
+  gaps.size > 0
+    and (every gap in gaps { timetable.gaps.has(gap) })
+    and every i in 1..gaps.size { gaps[i - 1].to == gaps[i].from }
+}
+
+spec fn is_loop(timetable: Timetable, gaps: [Gap]) -> Bool {
+  is_chain(timetable, gaps) and gaps[gaps.size - 1].to == gaps[0].from
+}
+
+// The time that a loop takes in the timetable, less the time that it requires.
+spec fn spare(timetable: Timetable, gaps: [Gap]) -> Int {
+  spanned(gaps) * timetable.period - gaps.sum(gap => gap.minimum)
+}
+
+spec fn spanned(gaps: [Gap]) -> Int { gaps.sum(gap => gap.repeats) }
+
+spec fn is_never_beaten(timetable: Timetable, bound: Loop) -> Bool {
+  every gaps: [Gap] {
+    if is_loop(timetable, gaps) {
+      spare(timetable, gaps) * bound.repeats >= bound.slack * spanned(gaps)
+    }
+  }
+}
+
+// No gap would lower the distance of the event that it leads to.
+spec fn is_at_rest(timetable: Timetable, bound: Loop, distance: [i128], gap: Gap) -> Bool {
+  gap.from < distance.size
+    and gap.to < distance.size
+    and distance.size == timetable.events.size
+    and distance[gap.to]
+      <= distance[gap.from]
+        + (
+          timetable.events[gap.to].time - timetable.events[gap.from].time
+            + gap.repeats * timetable.period - gap.minimum
+        ) * bound.repeats
+        - bound.slack * gap.repeats
+}
+
+// Along a chain, the distances and the scheduled times cancel, apart from those at its ends.
+proof fn chain_costs_at_least(timetable: Timetable, bound: Loop, distance: [i128], gaps: [Gap]) {
+  require is_chain(timetable, gaps)
+  require every gap in timetable.gaps { is_at_rest(timetable, bound, distance, gap) }
+
+  spec first = gaps[0].from
+  spec last = gaps[gaps.size - 1].to
+  claim first < distance.size and last < distance.size and distance.size == timetable.events.size
+  claim distance[last]
+    <= distance[first]
+      + (timetable.events[last].time - timetable.events[first].time + spare(timetable, gaps))
+        * bound.repeats
+      - bound.slack * spanned(gaps)
+
+  final = gaps[gaps.size - 1]
+  before = gaps[..gaps.size - 1]
+  prove is_at_rest(timetable, bound, distance, final)
+  prove spanned(gaps) == spanned(before) + final.repeats
+  prove spare(timetable, gaps)
+    == spare(timetable, before) + final.repeats * timetable.period - final.minimum
+  if gaps.size > 1 {
+    chain_costs_at_least(timetable, bound, distance, before)
+    prove before[before.size - 1].to == final.from and before[0].from == first
+    prove spare(timetable, gaps) * bound.repeats
+      == spare(timetable, before) * bound.repeats
+        + (final.repeats * timetable.period - final.minimum) * bound.repeats
+    prove bound.slack * spanned(gaps) == bound.slack * spanned(before) + bound.slack * final.repeats
+  }
+}
+
 // Returns none if the timetable has no loop.
 pub fn tightest(timetable: Timetable) -> Loop? {
+  // No loop has less slack for each repeat than the result's totals say.
+  claim if result is some(found) { is_never_beaten(timetable, found) }
+
   // Every real loop spans a repeat, so it's tighter than this.
   unbounded = Loop { gaps: [], slack: 1, repeats: 0 }
   var best = try tighter_loop(timetable, unbounded)
@@ -24,17 +96,26 @@ pub fn tightest(timetable: Timetable) -> Loop? {
 // `bound` has for as many repeats, so a loop costs less than nothing just when it's tighter than
 // `bound`.
 fn tighter_loop(timetable: Timetable, bound: Loop) -> Loop? {
+  claim if result is none { is_never_beaten(timetable, bound) }
+
   costs = timetable.gaps.map(
     gap => i128(timetable.slack(gap)) * bound.repeats - i128(bound.slack) * gap.repeats
   )
 
   // In this order, one pass follows a chain right through a repeat.
-  order = timetable.gaps_from().join([])
+  order = List.filled_by(timetable.gaps.size, at => at).sorted_by(at => timetable.gaps[at].from)
   var distance = List.filled(timetable.events.size, i128(0))
   var reached_by: List<Size?> = List.filled(timetable.events.size, none)
   loop {
     var is_settled = true
-    for at in order {
+    for done, at in order {
+      invariant distance.size == timetable.events.size
+      invariant if is_settled {
+        every i in 0..done {
+          is_at_rest(timetable, bound, distance, timetable.gaps[order[i]])
+        }
+      }
+
       gap = timetable.gaps[at]
       if distance[gap.from] + costs[at] < distance[gap.to] {
         distance[gap.to] = distance[gap.from] + costs[at]
@@ -43,7 +124,19 @@ fn tighter_loop(timetable: Timetable, bound: Loop) -> Loop? {
       }
     }
 
-    if is_settled { return none }
+    if is_settled {
+      prove every gap in timetable.gaps { is_at_rest(timetable, bound, distance, gap) }
+      prove every gaps: [Gap] {
+        if is_loop(timetable, gaps) {
+          spare(timetable, gaps) * bound.repeats >= bound.slack * spanned(gaps)
+        }
+      } by {
+        chain_costs_at_least(timetable, bound, distance, gaps)
+      }
+
+      return none
+    }
+
     if tightest_among(timetable, reached_by) is some(found) { return found }
   }
 }
