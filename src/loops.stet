@@ -72,11 +72,9 @@ proof fn chain_costs_at_least(timetable: Timetable, bound: Loop, distance: [i128
     == spare(timetable, before) + final.repeats * timetable.period - final.minimum
   if gaps.size > 1 {
     chain_costs_at_least(timetable, bound, distance, before)
-    prove before[before.size - 1].to == final.from and before[0].from == first
     prove spare(timetable, gaps) * bound.repeats
       == spare(timetable, before) * bound.repeats
         + (final.repeats * timetable.period - final.minimum) * bound.repeats
-    prove bound.slack * spanned(gaps) == bound.slack * spanned(before) + bound.slack * final.repeats
   }
 }
 
@@ -109,7 +107,6 @@ fn tighter_loop(timetable: Timetable, bound: Loop) -> Loop? {
   loop {
     var is_settled = true
     for done, at in order {
-      invariant distance.size == timetable.events.size
       invariant if is_settled {
         every i in 0..done {
           is_at_rest(timetable, bound, distance, timetable.gaps[order[i]])
