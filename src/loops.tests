@@ -1,23 +1,27 @@
 import ./model { Scale }
 import ./timetable { Draft, Event, Gap }
 
-// Tries every loop that continues `path` and visits no event twice. Adds the time that each
-// requires, and the repeats that it spans.
-fn every_loop(
-  timetable: Timetable,
-  path: List<Int>,
-  so_far: (Int, Int),
-  edit found: List<(Int, Int)>,
-) {
+// Whether the scores of some loop's gaps add up to more than 0, by Floyd and Warshall's method.
+fn has_gaining_loop(timetable: Timetable, score: fn(Gap) -> Int) -> Bool {
+  size = timetable.events.size
+  var best: List<Int?> = List.filled(size * size, none)
   for gap in timetable.gaps {
-    if gap.from != path[path.size - 1] { continue }
-    totals = (so_far.0 + gap.minimum, so_far.1 + gap.repeats)
-    if gap.to == path[0] {
-      found.push(totals)
-    } else if gap.to > path[0] and not path.has(gap.to) {
-      every_loop(timetable, path + [gap.to], totals, edit found)
+    at = gap.from * size + gap.to
+    best[at] = max(best[at] else score(gap), score(gap))
+  }
+
+  for via in 0..size {
+    if (best[via * size + via] else 0) > 0 { return true }
+    for from in 0..size {
+      first = best[from * size + via] else continue
+      for to in 0..size {
+        total = first + (best[via * size + to] else continue)
+        best[from * size + to] = max(best[from * size + to] else total, total)
+      }
     }
   }
+
+  false
 }
 
 test "the tightest loop is a real one, and none requires more time for each repeat" (
@@ -25,10 +29,8 @@ test "the tightest loop is a real one, and none requires more time for each repe
   seed: u64,
 ) {
   timetable = model.any_timetable(scale, seed)
-  var all = List<(Int, Int)>()
-  for home in 0..timetable.events.size { every_loop(timetable, [home], (0, 0), edit all) }
   found = tightest(timetable) else {
-    expect all.is_empty()
+    expect not has_gaining_loop(timetable, _ => 1)
     return
   }
 
@@ -40,9 +42,11 @@ test "the tightest loop is a real one, and none requires more time for each repe
   required = gaps.sum(gap => Int(gap.minimum))
   expect found.repeats == gaps.sum(gap => Int(gap.repeats)) and found.repeats > 0
   expect found.slack == found.repeats * timetable.period - required
-  for (other_required, other_repeats) in all {
-    expect other_required * found.repeats <= required * other_repeats
-  }
+  expect has_gaining_loop(timetable, _ => 1)
+  expect not has_gaining_loop(
+    timetable,
+    gap => gap.minimum * found.repeats - required * gap.repeats,
+  )
 }
 
 test "a long loop with more slack can be the tighter one" {
