@@ -12,3 +12,14 @@
 4. If the report says that a departure absorbs so much lateness, then that much delays no other departure, and one second more does.
 5. The loop that's called tightest is really in my timetable, and no loop is tighter.
 6. If I'm told that more slack in a gap would save so much lateness, then making that change saves just that much.
+
+## Other rules
+- No event happens before its scheduled time, so a tram that could arrive early is counted as on time.
+- Everything before the first repeat ran on time.
+- If `delay` is given the same event twice, the greater lateness counts.
+- Hours go on past 24, so 25:10:00 is ten past one on the next morning.
+- Events needn't all fall within one period, but a gap can't lead to an earlier repeat.
+- Lines may come in any order, names are case-sensitive, and two events may have several gaps.
+- A mistake in how the file is written is reported alone, before any broken gaps. Control characters are such a mistake.
+- `--slack` never shortens a minimum below zero, and a gap that would save nothing isn't listed.
+- In the report, a chain with 2^30 seconds (34 years) of slack or more counts as no chain.
