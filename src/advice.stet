@@ -13,10 +13,11 @@ const lanes = 16
 // Returns every gap where up to `extra` more slack would save anything, best first.
 pub fn savings(timetable: Timetable, forecast: Forecast, extra: Seconds) -> List<Saving> {
   // A gap that's no delay's cause can't help, as every delay would still have its cause.
-  causes = Set.of(forecast.delays.filter_map(delay => delay.cause)).keys()
+  causes = Set.of(forecast.delays.filter_map(delay => delay.cause())).keys()
   trials = causes.map(gap => Saving { gap, shortened_by: min(extra, timetable.gaps[gap].minimum) })
   longest_link = forecast.links.map(link => link.to - link.from).max() else 0
-  ring_size = 1 << longest_link.bit_width()
+  ring_size = 1
+    << max(Int(longest_link), forecast.origins.map(origin => origin.delay).max() else 0).bit_width()
   batches = parallel.filled_by(trials.size.ceil_div(lanes), batch => {
     replay(timetable, forecast, trials[batch * lanes..].first_items(lanes), ring_size)
   })
@@ -42,13 +43,15 @@ simd fn replay(
 
   // Only the delays that are within a link's reach are held, in a ring that can stay in the cache.
   var ring = List.filled(ring_size, [i32(0); lanes])
+  for origin in forecast.origins {
+    ring[origin.delay] = [max(ring[origin.delay][0], i32(origin.late)); lanes]
+  }
+
   var saves = [0; lanes], next_link = 0
   for at, delay in forecast.delays {
     var late = replace(edit ring[at & (ring_size - 1)], [0; lanes])
-    given = i32(forecast.given[at])
-    for k in 0..lanes { late[k] = max(late[k], given) }
     if timetable.is_departure(delay.event) {
-      was_late = delay.late()
+      was_late = Int(delay.late)
       for k in 0..lanes { saves[k] += was_late - late[k] }
     }
 

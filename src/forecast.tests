@@ -4,8 +4,8 @@ import ./timetable { Draft, Event, Gap }
 fn predicted_times(timetable: Timetable, forecast: Forecast, last_repeat: Size) -> List<List<Int>> {
   var predicted = model.event_by_event(timetable, [], last_repeat)
   for delay in forecast.delays {
-    expect delay.scheduled == predicted[delay.repeat][delay.event]
-    predicted[delay.repeat][delay.event] = delay.predicted
+    expect delay.scheduled(timetable) == predicted[delay.repeat][delay.event]
+    predicted[delay.repeat][delay.event] = delay.predicted(timetable)
   }
 
   predicted
@@ -32,12 +32,13 @@ test "a forecast equals the event-by-event calculation" (
   expect forecast.recovers == afterward.all(late => late == 0)
 
   for delay in forecast.delays {
-    if delay.cause is some(at) {
+    if delay.cause() is some(at) {
       gap = timetable.gaps[at]
       expect gap.to == delay.event
-      expect actual[delay.repeat - gap.repeats][gap.from] + gap.minimum == delay.predicted
+      expect actual[delay.repeat - gap.repeats][gap.from] + gap.minimum
+        == delay.predicted(timetable)
     } else {
-      expect delay.repeat == 0 and held.has((delay.event, delay.late()))
+      expect delay.repeat == 0 and held.has((delay.event, delay.late))
     }
   }
 }
@@ -52,8 +53,9 @@ fn lone_tram(period: Int, minimum: Int, repeats: Int) -> Timetable {
 
 test "the longest delay, period and gap" {
   week_late = [Incident { event: 0, late: max_seconds }]
-  tight = Forecast(lone_tram(max_seconds, max_seconds, 1), week_late, 1)
-  expect tight.delays.map(delay => delay.predicted) == [2 * max_seconds, 3 * max_seconds]
+  timetable = lone_tram(max_seconds, max_seconds, 1)
+  tight = Forecast(timetable, week_late, 1)
+  expect tight.delays.map(delay => delay.predicted(timetable)) == [2 * max_seconds, 3 * max_seconds]
   expect not tight.recovers
 
   // This slack doesn't fit in a lane.
@@ -63,6 +65,6 @@ test "the longest delay, period and gap" {
 
 test "a delay can come back after repeats that were on time" {
   forecast = Forecast(lone_tram(60, 290, 5), [Incident { event: 0, late: 25 }], 100)
-  expect forecast.delays.map(delay => (delay.repeat, delay.late())) == [(0, 25), (5, 15), (10, 5)]
+  expect forecast.delays.map(delay => (delay.repeat, delay.late)) == [(0, 25), (5, 15), (10, 5)]
   expect forecast.recovers
 }

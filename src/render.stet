@@ -23,16 +23,17 @@ fn reason(gap: Gap) -> Text {
 }
 
 pub fn delays(timetable: Timetable, forecast: Forecast, last_repeat: Size) -> Text {
-  latest = forecast.delays.max_by(delay => delay.predicted) else return "Everything is on time.\n"
+  latest = forecast.delays.max_by(delay => delay.predicted(timetable))
+    else return "Everything is on time.\n"
   var rows: List<List<Text>> = [["Scheduled", "Predicted", "Late", "Event", "Held up by"]]
   var departures = 0, total = 0
-  for delay in forecast.delays.sorted_by(delay => delay.scheduled) {
+  for delay in forecast.delays.sorted_by(delay => delay.scheduled(timetable)) {
     rows.push([
-      clock_text(delay.scheduled),
-      clock_text(delay.predicted),
-      length_text(delay.late()),
+      clock_text(delay.scheduled(timetable)),
+      clock_text(delay.predicted(timetable)),
+      length_text(delay.late),
       timetable.events[delay.event].name,
-      if delay.cause is some(at) {
+      if delay.cause() is some(at) {
         cause_text(timetable, timetable.gaps[at])
       } else {
         "the incident"
@@ -40,12 +41,12 @@ pub fn delays(timetable: Timetable, forecast: Forecast, last_repeat: Size) -> Te
     ])
     if timetable.is_departure(delay.event) {
       departures += 1
-      total += delay.late()
+      total += delay.late
     }
   }
 
   ending = if forecast.recovers {
-    "Everything is on time after {clock_text(latest.predicted)}."
+    "Everything is on time after {clock_text(latest.predicted(timetable))}."
   } else {
     followed = (last_repeat + 1).with_noun("repeat", "repeats")
     "Trams are still late after {followed}, which is as far as this looks. See --for."

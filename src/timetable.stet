@@ -104,10 +104,3 @@ pub fn Timetable.scheduled(self, event: Size, repeat: Size) -> Size {
 pub fn Timetable.is_departure(self, event: Size) -> Bool { @events[event].kind is :departure }
 
 pub fn Timetable.find(self, name: Str) -> Size? { @events.find_where(event => event.name == name) }
-
-// For each event, the positions in `gaps` of those that start there.
-pub fn Timetable.gaps_from(self) -> List<List<Size>> {
-  var outgoing = List.filled(@events.size, List<Size>())
-  for at, gap in @gaps { outgoing[gap.from].push(at) }
-  outgoing
-}

@@ -1,0 +1,39 @@
+// The events that still have to be visited, as a bit for each. A product with a sparse table then
+// spends its time only on the events that are reached.
+import masks
+
+pub type Agenda { words: List<u64> }
+
+pub fn Agenda.new(events: Size) -> Agenda { Agenda { words: List.filled(events.ceil_div(64), 0) } }
+
+pub inline fn Agenda.add_if(edit self, event: Size, is_due: Bool) {
+  @words[event / 64] |= u64(is_due) << (event % 64)
+}
+
+pub inline fn Agenda.add(edit self, event: Size) { @add_if(event, true) }
+
+// Removes and returns the first event from `start` on.
+pub inline fn Agenda.take_next(edit self, start: Size) -> Size? {
+  var at = start / 64
+  var due = (try @words.get(at)) & (u64.max_value() <<% (start % 64))
+  while due == 0 {
+    at += 1
+    due = try @words.get(at)
+  }
+
+  bit = masks.first_set_bit(due)
+  @words[at] ^= u64(1) << bit
+  at * 64 + bit
+}
+
+test "events are taken once each, in order" {
+  var agenda = Agenda(200)
+  for event in [199, 3, 64, 3, 63] { agenda.add(event) }
+  agenda.add_if(5, false)
+  expect agenda.take_next(4) == 63
+  expect agenda.take_next(63) == 64
+  expect agenda.take_next(64) == 199
+  expect agenda.take_next(199) is none
+  expect agenda.take_next(0) == 3
+  expect agenda.take_next(0) is none
+}
