@@ -1,71 +1,40 @@
-// A timetable as max-plus tables.
-//
-// A chain is a run of gaps, each starting at the event where the last one ended. Its weight is the
-// time that it requires, less the time that the timetable gives it. That's minus its slack, so it's
-// never positive. All chains between the same two scheduled times are given the same time, so the
-// heaviest of them is the one that requires the most.
-import ./maxplus { Table, Weight }
-import ./times
-import ./timetable { Gap, Repeats, Timetable }
-
-fn heaviest_chains(timetable: Timetable, includes: fn(Gap) -> Bool) -> Table {
-  var chains = Table.new(timetable.events.size, timetable.events.size)
-  for gap in timetable.gaps {
-    if includes(gap) { chains.raise(gap.from, gap.to, -timetable.slack(gap)) }
-  }
-
-  chains.close()
-  chains
-}
-
-// The heaviest chain from each event to any repeat of each event, however far ahead.
-pub fn across_all_repeats(timetable: Timetable) -> Table { heaviest_chains(timetable, _ => true) }
-
-// Extends chains through the timetable, a repeat at a time. Each row of `start` is a separate
-// origin, and has the weights with which it reaches the events of repeat 0. `visit` gets the same
-// for each repeat up to `last_repeat` that any chain reaches.
-//
-// Chains that are no heavier than `floor` aren't followed into later repeats. Returns whether a
-// heavier one goes on past `last_repeat`.
-pub fn follow(
-  timetable: Timetable,
-  take start: Table,
-  last_repeat: Size,
-  floor: Weight,
-  visit: fn(Size, Table),
-) -> Bool {
-  var within_repeat = heaviest_chains(timetable, gap => gap.repeats == 0)
-  for event in 0..timetable.events.size { within_repeat.raise(event, event, 0) }
-
-  var entering = Map<Int, Table>(), goes_on = false
-  entering[0] = start
-  for repeat in 0..=last_repeat {
-    entered = entering.swap_remove(repeat) else continue
-    reached = maxplus.product(entered, within_repeat)
-    visit(repeat, reached)
-    for gap in timetable.gaps {
-      slack = timetable.slack(gap)
-      if gap.repeats == 0 or reached.column_max(gap.from) - slack <= floor { continue }
-      if repeat + gap.repeats > last_repeat {
-        goes_on = true
-        continue
-      }
-
-      edit later = entering.get_or_insert_by(
-        repeat + gap.repeats,
-        () => Table.new(reached.rows, reached.columns),
-      )
-      for row in 0..reached.rows {
-        later.raise(row, gap.to, Int(reached.get(row, gap.from)) - slack)
-      }
-    }
-  }
-
-  goes_on
-}
-
 // The longest chain from each event to each event a fixed number of repeats later.
-pub type Longest { weights: Table, repeats: Size }
+//
+// That table can be very large, so it's made a band of rows at a time. Each row of a band has a
+// vector lane, and the band is multiplied by the sparse table of steps once for each repeat.
+import sorted { SortedMap }
+import ./maxplus { Lanes, Weight, lanes, no_chain, no_chains }
+import ./steps { Steps }
+import ./times
+import ./timetable { Repeats, Timetable }
+
+// A column of a band, followed by a chain of this weight.
+data Term { column: u32, weight: Weight = 0 }
+
+// No chain ever reaches a band's first column.
+const unreached = Term { column: 0 }
+
+// A gap into a later repeat, where it fills the column `to`.
+data Crossing { from: Term, to: u32 }
+
+type EndTime = i32 where -times.max_seconds <= it <= 2 * times.max_seconds
+type StartTime = i32 where 0 <= it <= times.max_seconds
+
+// The chains to an event end at this time, plus their weight in this column.
+data Ending { column: u32, time: EndTime }
+
+// Most events wait for just one other, so they can share its column. After its first column, a band
+// has one for each gap from an earlier repeat, and then one for each place where two chains merge.
+pub type Longest {
+  repeats: Repeats,
+  steps: Steps,
+  terms: List<Term>,         // for each event
+  entry_columns: List<u32>,  // for each gap, if it crosses into a later repeat
+  first_merge: Size = 1,
+  merges: List<(Term, Term)> = [],              // each only reads earlier columns
+  crossings: Map<Int, List<Crossing>> = Map(),  // by how many repeats they span
+  endings: List<Ending> = [],                   // for each event
+}
 
 // Looking no more than a week ahead keeps every chain's weight far above `no_chain`.
 pub fn is_in_reach(timetable: Timetable, repeats: Repeats) -> Bool {
@@ -75,19 +44,151 @@ pub fn is_in_reach(timetable: Timetable, repeats: Repeats) -> Bool {
 pub fn Longest.new(timetable: Timetable, repeats: Repeats) -> Longest {
   require is_in_reach(timetable, repeats)
 
-  size = timetable.events.size
-  var start = Table.new(size, size), weights = Table.new(size, size)
-  for event in 0..size { start.raise(event, event, 0) }
-  _ = follow(timetable, start, repeats, maxplus.no_chain, (repeat, reached) => {
-    if repeat == repeats { weights = reached }
-  })
+  var longest = Longest {
+    repeats,
+    steps: Steps(timetable),
+    terms: List.filled(timetable.events.size, unreached),
+    entry_columns: List.filled(timetable.gaps.size, 0),
+  }
 
-  Longest { weights, repeats }
+  longest.lay_out(timetable)
+  longest
 }
 
-// The time that the longest chain requires, or none if there's no chain.
-pub fn Longest.required(self, timetable: Timetable, from: Size, to: Size) -> Int? {
-  weight = Int(@weights.get(from, to))
-  if weight == maxplus.no_chain { return none }
-  timetable.scheduled(to, @repeats) - timetable.scheduled(from, 0) + weight
+fn Longest.lay_out(edit self, timetable: Timetable) {
+  for at, gap in timetable.gaps {
+    if gap.repeats == 0 { continue }
+    @entry_columns[at] = u32(@first_merge)
+    @first_merge += 1
+  }
+
+  for at, gap in timetable.gaps {
+    if gap.repeats > 0 { @lead_to(gap.to, Term { column: @entry_columns[at] }) }
+  }
+
+  for event in 0..@terms.size {
+    // An event needs a column of its own if it waits for nothing, or if a chain of no gaps counts.
+    if @terms[event] == unreached or @repeats == 0 { @merge(event, unreached) }
+    Term { column, weight } = @terms[event]
+    @endings.push(Ending { column, time: i32(timetable.scheduled(event, @repeats) + weight) })
+    for i in 0..@steps.leaving(event).size {
+      step = @steps.leaving(event)[i]
+      from = Term { column, weight: max(weight + step.weight, no_chain) }
+      if step.repeats == 0 {
+        @lead_to(step.to, from)
+      } else {
+        crossing = Crossing { from, to: @entry_columns[step.gap] }
+        @crossings.get_or_insert(step.repeats, []).push(crossing)
+      }
+    }
+  }
+}
+
+fn Longest.lead_to(edit self, event: Size, term: Term) {
+  if @terms[event] == unreached { @terms[event] = term } else { @merge(event, term) }
+}
+
+fn Longest.merge(edit self, event: Size, term: Term) {
+  @merges.push((@terms[event], term))
+  @terms[event] = Term { column: u32(@first_merge + @merges.size - 1) }
+}
+
+// No chain requires more time than this.
+pub fn Longest.upper_bound(self, timetable: Timetable) -> Size {
+  if timetable.events.is_empty() { return 0 }
+  timetable.scheduled(timetable.events.size - 1, @repeats) - timetable.scheduled(0, 0)
+}
+
+// The rows of up to `lanes` events. One Band can be filled again and again.
+pub type Band { columns: List<Lanes>, start_times: [StartTime; lanes] }
+
+pub fn Band.new() -> Band { Band { columns: [], start_times: [0; lanes] } }
+
+// Fills the band with the rows of the events from `first` on.
+pub simd fn Band.fill(edit self, timetable: Timetable, longest: Longest, first: Size) {
+  @columns.clear()
+  @columns.grow_to(longest.first_merge + longest.merges.size, no_chains)
+  var entering = SortedMap<Int, List<(u32, Lanes)>>()
+  for lane in 0..min(lanes, timetable.events.size - first) {
+    @start_times[lane] = i32(timetable.scheduled(first + lane, 0))
+    longest.set_off(first + lane, (repeat, column, weight) => {
+      var entry = no_chains
+      entry[lane] = weight
+      if repeat == 0 {
+        @columns[column] = maxplus.raised(@columns[column], entry, 0)
+      } else if repeat <= longest.repeats {
+        entering.get_or_insert(repeat, []).push((column, entry))
+      }
+    })
+  }
+
+  multiply(edit @columns, longest.merges, keeps_old: true)
+  var repeat = 0
+  while repeat < longest.repeats {
+    for span, crossings in longest.crossings {
+      if repeat + span > longest.repeats { continue }
+      var later = entering.remove(repeat + span) else []
+      later.reserve(crossings.size)
+      for Crossing { from, to } in crossings {
+        entry = maxplus.raised(no_chains, @columns[from.column], from.weight)
+        if maxplus.is_any_heavier(entry, no_chains) { later.push((to, entry)) }
+      }
+
+      if not later.is_empty() { _ = entering.put(repeat + span, later) }
+    }
+
+    next = entering.pop_first() else return @columns.fill(no_chains)
+    repeat = next.key
+    @columns[..longest.first_merge].fill(no_chains)
+    for (column, entry) in next.value {
+      @columns[column] = maxplus.raised(@columns[column], entry, 0)
+    }
+
+    multiply(edit @columns, longest.merges, keeps_old: false)
+  }
+}
+
+// Extends a band's chains right through a repeat.
+inline fn multiply(edit columns: [Lanes], merges: [(Term, Term)], keeps_old: Bool) {
+  first_merge = columns.size - merges.size
+  for at, (first, second) in merges {
+    var best = if keeps_old { columns[first_merge + at] } else { no_chains }
+    best = maxplus.raised(best, columns[first.column], first.weight)
+    columns[first_merge + at] = maxplus.raised(best, columns[second.column], second.weight)
+  }
+}
+
+// Follows each chain from `origin` until it enters another column, and passes `enter` the repeat,
+// that column and the chain's weight.
+fn Longest.set_off(self, origin: Size, enter: fn(Size, u32, Weight)) {
+  home = @terms[origin]
+  if @repeats == 0 { return enter(0, home.column, 0) }
+  var unvisited: List<Size> = [origin]
+  while unvisited.pop() is some(event) {
+    for step in @steps.leaving(event) {
+      weight = max(@terms[event].weight - home.weight + step.weight, no_chain)
+      if step.repeats > 0 {
+        enter(step.repeats, @entry_columns[step.gap], weight)
+      } else if @terms[step.to].column != home.column {
+        enter(0, @terms[step.to].column, weight)
+      } else {
+        unvisited.push(step.to)
+      }
+    }
+  }
+}
+
+// Fills `out` with the columns of the events from `first` on. An entry is one more than the seconds
+// that the longest chain requires, or 0 if there's no chain.
+pub inline fn Band.read(self, longest: Longest, first: Size, edit out: [[u32; lanes]]) {
+  start_times = @start_times
+  for j, ending in longest.endings[first..first + out.size] {
+    weights = @columns[ending.column]
+    var entries = [u32(0); lanes]
+    for k in 0..lanes {
+      entries[k] = u32(max(ending.time + 1 - start_times[k] + weights[k], 0))
+    }
+
+    out[j] = entries
+  }
 }

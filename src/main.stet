@@ -3,6 +3,7 @@ import cli
 import io
 import ./advice
 import ./chains
+import ./chains_csv
 import ./forecast { Forecast, Incident }
 import ./loops
 import ./margins
@@ -75,6 +76,7 @@ const exit_output_lost = 3
 
 type BadRequest { message: Text }
 type OutputLost { cause: Text }
+type PieceLost {}
 
 fn load(file: cli.FileOrDash) -> Timetable {
   bytes = io.reader_or_stdin(file.path()).read_all()
@@ -84,6 +86,21 @@ fn load(file: cli.FileOrDash) -> Timetable {
 
 fn print(text: Str) {
   io.with_stdout(add => add(text)) catch e { fail OutputLost { cause: e.text() } }
+}
+
+// `fill` prints by `print_piece`. If that fails, `with_stdout` finds out why.
+fn print_in_pieces(fill: fn() fails PieceLost) {
+  io.with_stdout(_ => {
+    fill() catch PieceLost(_) {}
+  }) catch e {
+    fail OutputLost { cause: e.text() }
+  }
+}
+
+// Unlike the function that `with_stdout` offers, this can be called while other threads work.
+fn print_piece(bytes: [u8]) {
+  Stdout.write(bytes)
+  if Stdout.flush() is :failed(_) { fail PieceLost {} }
 }
 
 fn report(timetable: Timetable, options: ReportOptions) -> Text {
@@ -111,10 +128,7 @@ fn print_chains(timetable: Timetable, options: ChainsOptions) {
     fail BadRequest { message: "--repeats can't look more than 168h ahead" }
   }
 
-  longest = chains.Longest(timetable, options.repeats)
-  io.with_stdout(add => render.longest_chains(timetable, longest, add)) catch e {
-    fail OutputLost { cause: e.text() }
-  }
+  print_in_pieces(() => chains_csv.write(timetable, options.repeats, print_piece))
 }
 
 fn run(command: Command) {

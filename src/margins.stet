@@ -1,6 +1,5 @@
 // Works out how much lateness each departure can absorb.
 import parallel
-import ./chains
 import ./maxplus { Table }
 import ./times { Seconds }
 import ./timetable { Timetable }
@@ -17,7 +16,9 @@ pub data Margin {
 
 // Returns a margin for each departure, in the timetable's order.
 pub fn margins(timetable: Timetable, trial_late: Seconds) -> List<Margin> {
-  heaviest = chains.across_all_repeats(timetable)
+  var heaviest = Table.new(timetable.events.size, timetable.events.size)
+  for gap in timetable.gaps { heaviest.raise(gap.from, gap.to, -timetable.slack(gap)) }
+  heaviest.close()
   departures = List
     .filled_by(timetable.events.size, event => Size(event))
     .filter(event => timetable.is_departure(event))

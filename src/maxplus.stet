@@ -1,6 +1,7 @@
 // Tables of whole numbers, multiplied with addition in place of multiplication and maximum in place
 // of addition. If a table holds the weights of single steps, its square holds the heaviest chains
 // of two steps.
+import masks
 
 // The entry for "there's no chain". It's half of i32's range, so that two entries can be added in a
 // 32-bit lane with no check. A chain that's this light or lighter is lost, so callers have to keep
@@ -8,6 +9,25 @@
 pub const no_chain = -(1 << 30)
 
 pub type Weight = i32 where no_chain <= it <= 0
+
+// This many rows of a table are worked on side by side, one in each vector lane.
+pub const lanes = 16
+
+// One column of those rows.
+pub type Lanes = [Weight; lanes]
+
+pub const no_chains: Lanes = [no_chain; lanes]
+
+// One term of a product: in each lane, the heavier of `best`, and `from` followed by `step`.
+pub inline fn raised(best: Lanes, from: Lanes, step: Weight) -> Lanes {
+  var out = no_chains
+  for k in 0..lanes { out[k] = max(best[k], from[k] + step) }
+  out
+}
+
+pub inline fn is_any_heavier(these: Lanes, those: Lanes) -> Bool {
+  masks.bitmask_x16(k => these[k] > those[k]) != 0
+}
 
 // Tables are stored as square tiles of 16 KB, so that a product's inner loops stay in the L1 cache.
 const side = 64
@@ -40,12 +60,6 @@ pub fn Table.get(self, row: Size, column: Size) -> Weight {
   @tiles[@tile_index(row, column)][row % side][column % side]
 }
 
-pub fn Table.column_max(self, column: Size) -> Int {
-  var heaviest = no_chain
-  for row in 0..@rows { heaviest = max(heaviest, Int(@get(row, column))) }
-  heaviest
-}
-
 // Raises an entry to `weight`, unless it's already as high.
 pub fn Table.raise(edit self, row: Size, column: Size, weight: Int) {
   require row < @rows and column < @columns and weight <= 0
@@ -53,32 +67,6 @@ pub fn Table.raise(edit self, row: Size, column: Size, weight: Int) {
   at = @tile_index(row, column)
   edit entry = @tiles[at][row % side][column % side]
   if weight > entry { entry = i32(weight) }
-}
-
-pub fn product(left: Table, right: Table) -> Table {
-  require left.columns == right.rows
-
-  var out = Table.new(left.rows, right.columns)
-  if out.tiles.is_empty() { return out }
-  across = tiles_for(right.columns)
-  inner = tiles_for(left.columns)
-  is_used = right.tiles.map(tile => has_chain(tile))
-  out.tiles.parallel_chunks(across, (start, edit band) => {
-    band_index = start / across
-    height = min(side, left.rows - band_index * side)
-    for k in 0..inner {
-      first = k * across
-      raise_band(
-        edit band,
-        left.tiles[band_index * inner + k],
-        right.tiles[first..first + across],
-        is_used[first..first + across],
-        height,
-      )
-    }
-  })
-
-  out
 }
 
 // Turns a table of single steps into one of the heaviest chains of one step or more. The diagonal

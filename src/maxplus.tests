@@ -43,6 +43,33 @@ fn heavier(best: Int?, first: Int?, second: Int?) -> Int? {
   if best is some(weight) and weight >= a + b { best } else { a + b }
 }
 
+// Runs the code that `close` multiplies with, on tables of any shape.
+fn product(left: Table, right: Table) -> Table {
+  require left.columns == right.rows
+
+  var out = Table.new(left.rows, right.columns)
+  if out.tiles.is_empty() { return out }
+  across = tiles_for(right.columns)
+  inner = tiles_for(left.columns)
+  is_used = right.tiles.map(tile => has_chain(tile))
+  out.tiles.parallel_chunks(across, (start, edit band) => {
+    band_index = start / across
+    height = min(side, left.rows - band_index * side)
+    for k in 0..inner {
+      first = k * across
+      raise_band(
+        edit band,
+        left.tiles[band_index * inner + k],
+        right.tiles[first..first + across],
+        is_used[first..first + across],
+        height,
+      )
+    }
+  })
+
+  out
+}
+
 fn plain_product(left: Grid, right: Grid) -> Grid {
   left.map(row => List.filled_by(right[0].size, j => {
     var best: Int? = none

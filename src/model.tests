@@ -78,3 +78,21 @@ pub fn lateness(timetable: Timetable, held: [(Int, Int)], last_repeat: Int) -> L
 
   late
 }
+
+// Adds up minimum gaps from one event, with no regard to scheduled times. Events are in running
+// order.
+pub fn longest_chains(timetable: Timetable, from: Int, repeats: Int) -> List<Int?> {
+  nowhere: List<Int?> = List.filled(timetable.events.size, none)
+  var required = List.filled(repeats + 1, nowhere)
+  required[0][from] = 0
+  gaps = timetable.gaps.sorted_by(gap => gap.to)
+  for repeat in 0..=repeats {
+    for gap in gaps {
+      if gap.repeats > repeat { continue }
+      so_far = required[repeat - gap.repeats][gap.from] else continue
+      required[repeat][gap.to] = max(required[repeat][gap.to] else 0, so_far + gap.minimum)
+    }
+  }
+
+  required[repeats]
+}

@@ -1,8 +1,6 @@
 // The text that each command prints.
-import io
 import unicode
 import ./advice { Saving }
-import ./chains { Longest }
 import ./forecast { Forecast }
 import ./loops { Loop }
 import ./margins { Margin }
@@ -126,25 +124,4 @@ pub fn tightest_loop(timetable: Timetable, found: Loop?) -> Text {
     + unicode.format_table(rows, [:right, :right])
     + "\nIt needs {length_text(required)} of the {length_text(lap)} in {tightest.repeats.with_noun("repeat", "repeats")}. {recovery}\n"
     + "With these gaps, no timetable could repeat in less than {length_text(required.ceil_div(tightest.repeats))}.\n"
-}
-
-// A name has no quotes or line breaks, so only a comma needs care.
-fn csv_cell(name: Str) -> Text {
-  if name.has(',') { "\"{name}\"" } else { name }
-}
-
-// This table can be very large, so it's written a line at a time.
-pub fn longest_chains(timetable: Timetable, longest: Longest, add: fn([u8]) fails io.Error) {
-  var line = "from"
-  for event in timetable.events { line.add(",{csv_cell(event.name)}") }
-  add("{line}\n")
-  for from, event in timetable.events {
-    line = csv_cell(event.name)
-    for to in 0..timetable.events.size {
-      line.push(',')
-      if longest.required(timetable, from, to) is some(seconds) { line.add_int(seconds) }
-    }
-
-    add("{line}\n")
-  }
 }

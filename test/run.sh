@@ -31,4 +31,6 @@ expect_text err 'no such file or folder'
 
 if [ -w /dev/full ]; then
   expect_exit 3 sh -c '"$PROGRAM" check shuttle > /dev/full'
+  expect_exit 3 sh -c '"$PROGRAM" chains shuttle > /dev/full'
+  expect_text err 'the disk is full'
 fi
