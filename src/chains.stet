@@ -73,7 +73,7 @@ fn Longest.lay_out(edit self, timetable: Timetable) {
     @endings.push(Ending { column, time: i32(timetable.scheduled(event, @repeats) + weight) })
     for i in 0..@steps.leaving(event).size {
       step = @steps.leaving(event)[i]
-      from = Term { column, weight: max(weight + step.weight, no_chain) }
+      from = Term { column, weight: maxplus.joined(weight, step.weight) }
       if step.repeats == 0 {
         @lead_to(step.to, from)
       } else {
@@ -166,7 +166,7 @@ fn Longest.set_off(self, origin: Size, enter: fn(Size, u32, Weight)) {
   var unvisited: List<Size> = [origin]
   while unvisited.pop() is some(event) {
     for step in @steps.leaving(event) {
-      weight = max(@terms[event].weight - home.weight + step.weight, no_chain)
+      weight = maxplus.joined(@terms[event].weight - home.weight, step.weight)
       if step.repeats > 0 {
         enter(step.repeats, @entry_columns[step.gap], weight)
       } else if @terms[step.to].column != home.column {

@@ -10,6 +10,9 @@ pub const no_chain = -(1 << 30)
 
 pub type Weight = i32 where no_chain <= it <= 0
 
+// The weight of one chain followed by another.
+pub inline fn joined(first: Weight, second: Weight) -> Weight { max(first + second, no_chain) }
+
 // This many rows of a table are worked on side by side, one in each vector lane.
 pub const lanes = 16
 
