@@ -6,11 +6,7 @@ pub type Agenda { words: List<u64> }
 
 pub fn Agenda.new(events: Size) -> Agenda { Agenda { words: List.filled(events.ceil_div(64), 0) } }
 
-pub inline fn Agenda.add_if(edit self, event: Size, is_due: Bool) {
-  @words[event / 64] |= u64(is_due) << (event % 64)
-}
-
-pub inline fn Agenda.add(edit self, event: Size) { @add_if(event, true) }
+pub inline fn Agenda.add(edit self, event: Size) { @words[event / 64] |= u64(1) << (event % 64) }
 
 // Removes and returns the first event from `start` on.
 pub inline fn Agenda.take_next(edit self, start: Size) -> Size? {
@@ -29,7 +25,6 @@ pub inline fn Agenda.take_next(edit self, start: Size) -> Size? {
 test "events are taken once each, in order" {
   var agenda = Agenda(200)
   for event in [199, 3, 64, 3, 63] { agenda.add(event) }
-  agenda.add_if(5, false)
   expect agenda.take_next(4) == 63
   expect agenda.take_next(63) == 64
   expect agenda.take_next(64) == 199

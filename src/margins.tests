@@ -1,4 +1,6 @@
+import ./maxplus { Table }
 import ./model { Scale }
+import ./rejection
 
 // The departures that are ever late as a result, which may include a later repeat of the first. No
 // made-up gap spans more than 6 repeats, and a chain with the least slack visits no event twice.
@@ -41,4 +43,48 @@ test "a departure absorbs what its margin says, and not a second more" (
   }
 
   expect reaches == held_up(timetable, departure, Int(trial_late)).size
+}
+
+// The plain version closes the table of every two events, and reads each departure's row.
+fn plain_margins(timetable: Timetable, trial_late: Seconds) -> List<Margin> {
+  var heaviest = Table.new(timetable.events.size, timetable.events.size)
+  for gap in timetable.gaps { heaviest.raise(gap.from, gap.to, -timetable.slack(gap)) }
+  heaviest.close()
+  departures = List
+    .filled_by(timetable.events.size, event => Size(event))
+    .filter(event => timetable.is_departure(event))
+  departures.map(departure => plain_margin(heaviest, departures, departure, trial_late))
+}
+
+fn plain_margin(
+  heaviest: Table,
+  departures: [Size],
+  departure: Size,
+  trial_late: Seconds,
+) -> Margin {
+  var found = Margin { departure: u32(departure) }
+  for other in departures {
+    weight = Int(heaviest.get(departure, other))
+    if weight == maxplus.no_chain { continue }
+    slack = u32(-weight)
+    if other == departure { found.loop_slack = slack }
+    if slack < trial_late { found.reaches += 1 }
+    if found.limit is some(limit) and limit.absorbs <= slack { continue }
+    found.limit = Limit { absorbs: slack, holds_up: u32(other) }
+  }
+
+  found
+}
+
+test "every margin equals the one in the whole table" (scale: Scale, seed: u64, trial_late: u16) {
+  timetable = model.any_timetable(scale, seed)
+  expect margins(timetable, Int(trial_late)) == plain_margins(timetable, Int(trial_late))
+}
+
+test "a chain with 2^30 seconds of slack is no chain" {
+  repeats = each(887, 888, 2000)
+  text = "repeat 168h\ndepart a 0:00\narrive b 0:00\ngap a b 0s +{repeats}\ngap b a 0s +888"
+  timetable = rejection.accept(text)
+  expect margins(timetable, 60) == plain_margins(timetable, 60)
+  expect (margins(timetable, 60)[0].loop_slack is none) == (repeats > 887)
 }

@@ -1,0 +1,114 @@
+// Counts the departures that are ever held up when each departure is late.
+//
+// Each departure has a vector lane, and its row is multiplied by the sparse table of steps until
+// nothing changes. A chain is dropped once its slack has absorbed the lateness.
+import ./agenda { Agenda }
+import ./maxplus { Lanes, Weight, lanes, no_chains }
+import ./steps { Steps }
+import ./times { Seconds }
+import ./timetable { Timetable }
+
+// The departures are divided among this many jobs, if each then has enough to be worth a thread.
+const jobs = 16
+const min_job_size = 16 * lanes
+
+// Returns a count for each event, which is 0 for an arrival.
+pub fn counts(timetable: Timetable, steps: Steps, late: Seconds) -> List<u32> {
+  departures = along_chains(timetable, steps)
+  job_size = max(departures.size.ceil_div(jobs).round_up(lanes), min_job_size)
+  var found = List.filled(departures.size, u32(0))
+  found.parallel_chunks(job_size, (start, edit part) => {
+    var spread = Spread(steps.events(), late)
+    for at in 0..part.size by lanes {
+      size = min(lanes, part.size - at)
+      spread.follow(steps, departures[start + at..start + at + size])
+      part[at..at + size].copy_from(spread.take_counts(timetable)[..size])
+    }
+  })
+
+  var by_event = List.filled(steps.events(), u32(0))
+  for at, departure in departures { by_event[departure] = found[at] }
+  by_event
+}
+
+// Lists the departures so that most lead to the next. Lanes then reach much the same events.
+fn along_chains(timetable: Timetable, steps: Steps) -> List<u32> {
+  var departures = List<u32>(), is_listed = List.filled(steps.events(), false)
+  for start in 0..steps.events() {
+    var event: Size = start
+    while not is_listed[event] {
+      is_listed[event] = true
+      if timetable.is_departure(event) { departures.push(u32(event)) }
+      if steps.leaving(event).first_where(step => not is_listed[step.to]) is some(next) {
+        event = next.to
+      }
+    }
+  }
+
+  departures
+}
+
+// A band of rows, with columns only for the events that have been reached.
+type Spread {
+  absorbed: Weight,      // a chain that's this light passes no lateness on
+  columns: List<Lanes>,  // the first stands for every event that hasn't been reached
+  column_of: List<u32>,
+  reached: List<u32>,
+  agenda: Agenda,
+}
+
+fn Spread.new(events: Size, late: Seconds) -> Spread {
+  absorbed: Weight = i32(-late)
+  Spread {
+    absorbed,
+    columns: [[absorbed; lanes]],
+    column_of: List.filled(events, 0),
+    reached: [],
+    agenda: Agenda(events),
+  }
+}
+
+simd fn Spread.follow(edit self, steps: Steps, origins: [u32]) {
+  for lane, origin in origins {
+    var start = no_chains
+    start[lane] = 0
+    @pass_on(steps, origin, start)
+  }
+
+  // Each time round the events follows the chains through one more repeat.
+  var visited: Size = 0
+  while (@agenda.take_next(visited) else @agenda.take_next(0)) is some(event) {
+    visited = event
+    @pass_on(steps, event, copy @columns[@column_of[event]])
+  }
+}
+
+inline fn Spread.pass_on(edit self, steps: Steps, event: Size, weights: Lanes) {
+  for step in steps.leaving(event) {
+    column = @column_of[step.to]
+    raised = maxplus.raised(@columns[column], weights, step.weight)
+    if not maxplus.is_any_heavier(raised, @columns[column]) { continue }
+    @agenda.add(step.to)
+    if column == 0 {
+      @column_of[step.to] = u32(@columns.size)
+      @columns.push(raised)
+      @reached.push(step.to)
+    } else {
+      @columns[column] = raised
+    }
+  }
+}
+
+// Returns how many departures each lane has reached, and makes the band ready for other origins.
+simd fn Spread.take_counts(edit self, timetable: Timetable) -> [u32; lanes] {
+  var held_up = [u32(0); lanes]
+  for event in @reached {
+    weights = @columns[replace(edit @column_of[event], 0)]
+    if not timetable.is_departure(event) { continue }
+    for k in 0..lanes { held_up[k] += u32(weights[k] > @absorbed) }
+  }
+
+  @reached.clear()
+  @columns.truncate(1)
+  held_up
+}
