@@ -45,14 +45,23 @@ test "each saving is what changing the timetable would save, and none is missed"
   timetable = model.any_timetable(scale, seed)
   held = (Int(event) % scale.events, Int(late))
   forecast = Forecast(timetable, [Incident { event: held.0, late: held.1 }], 5)
-  expect savings(timetable, forecast, Int(extra)) == plain_savings(timetable, held, 5, Int(extra))
+  all = plain_savings(timetable, held, 5, Int(extra))
+  for count in [1, 3, 10, Int(scale.gaps)] {
+    expect savings(timetable, forecast, Int(extra), count) == all.first_items(count)
+  }
+
+  // A bound that was too low could hide a gap in a larger timetable.
+  bounds = upper_bounds(timetable, forecast, Int(extra))
+  for saving in all {
+    expect bounds.any(bound => bound.gap == saving.gap and bound.saves >= saving.saves)
+  }
 }
 
 test "more gaps help than there are lanes" {
   events = List.filled_by(40, i => Event { name: "e{i}", kind: :departure, time: 100 * i })
   gaps = List.filled_by(39, i => Gap { from: i, to: i + 1, minimum: 100 - i })
   timetable = Timetable(Draft { period: 4000, events, gaps })
-  found = savings(timetable, Forecast(timetable, [Incident { event: 0, late: 3000 }], 0), 70)
+  found = savings(timetable, Forecast(timetable, [Incident { event: 0, late: 3000 }], 0), 70, 39)
   expect found.size > 2 * lanes
   expect found == plain_savings(timetable, (0, 3000), 0, 70)
 }

@@ -70,6 +70,9 @@ Holdup is FromText {
   }
 }
 
+// How many of the best places for slack are listed.
+const savings_shown = 10
+
 const exit_rejected = 1
 const exit_bad_request = 2
 const exit_output_lost = 3
@@ -119,7 +122,7 @@ fn delay(timetable: Timetable, holdups: [Holdup], options: DelayOptions) -> Text
 
   last_repeat = options.horizon.seconds / timetable.period
   forecast = Forecast(timetable, incidents, last_repeat)
-  savings = advice.savings(timetable, forecast, options.extra.seconds)
+  savings = advice.savings(timetable, forecast, options.extra.seconds, savings_shown)
   render.delays(timetable, forecast, last_repeat) + render.savings(timetable, savings)
 }
 

@@ -7,9 +7,6 @@ import ./margins { Margin }
 import ./times { Seconds, clock_text, length_text }
 import ./timetable { Gap, Timetable }
 
-// How many of the best places for slack are listed.
-const savings_shown = 10
-
 pub fn summary(timetable: Timetable) -> Text {
   events = timetable.events.size.with_noun("event", "events")
   gaps = timetable.gaps.size.with_noun("gap", "gaps")
@@ -65,7 +62,7 @@ fn gap_name(timetable: Timetable, gap: Gap) -> Text {
 pub fn savings(timetable: Timetable, best_first: [Saving]) -> Text {
   if best_first.is_empty() { return "" }
   var rows: List<List<Text>> = [["Saves", "Shorter by", "Gap"]]
-  for saving in best_first.first_items(savings_shown) {
+  for saving in best_first {
     gap = timetable.gaps[saving.gap]
     rows.push([
       length_text(saving.saves),
