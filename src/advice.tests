@@ -24,7 +24,7 @@ fn plain_savings(
   var found = List<Saving>()
   for at, gap in timetable.gaps {
     var gaps = copy timetable.gaps
-    gaps[at].minimum = max(gap.minimum - extra, 0)
+    gaps[at].minimum = i32(max(gap.minimum - extra, 0))
     shortened_by = gap.minimum - gaps[at].minimum
     eased = Timetable(Draft { period: timetable.period, events: timetable.events, gaps })
     expect eased.events == timetable.events
@@ -58,8 +58,8 @@ test "each saving is what changing the timetable would save, and none is missed"
 }
 
 test "more gaps help than there are lanes" {
-  events = List.filled_by(40, i => Event { name: "e{i}", kind: :departure, time: 100 * i })
-  gaps = List.filled_by(39, i => Gap { from: i, to: i + 1, minimum: 100 - i })
+  events = List.filled_by(40, i => Event { kind: :departure, time: i32(100 * i) })
+  gaps = List.filled_by(39, i => Gap { from: u32(i), to: u32(i + 1), minimum: i32(100 - i) })
   timetable = Timetable(Draft { period: 4000, events, gaps })
   found = savings(timetable, Forecast(timetable, [Incident { event: 0, late: 3000 }], 0), 70, 39)
   expect found.size > 2 * lanes

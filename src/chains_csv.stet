@@ -28,7 +28,7 @@ pub fn write<E>(timetable: Timetable, repeats: Repeats, add: nonblocking fn([u8]
   require chains.is_in_reach(timetable, repeats)
 
   var heading = "from"
-  for event in timetable.events { heading.add(",{name_cell(event.name)}") }
+  for event in timetable.events { heading.add(",{name_cell(event.name.of(timetable.text))}") }
   add(heading + "\n")
 
   longest = Longest(timetable, repeats)
@@ -82,7 +82,8 @@ simd fn Page.fill(
   cells: Cells,
 ) {
   events = timetable.events.size
-  names = timetable.events[first..].first_items(lanes).map(event => name_cell(event.name))
+  names = timetable.events[first..].first_items(lanes)
+    .map(event => name_cell(event.name.of(timetable.text)))
 
   // The lines grow side by side, each with room for its longest, and are moved together at the end.
   longest_name = names.map(name => name.size).max() else 0

@@ -8,7 +8,7 @@ fn written(timetable: Timetable, repeats: Int) -> Text {
 }
 
 fn plain_csv(timetable: Timetable, repeats: Int) -> Text {
-  names = timetable.events.map(event => copy event.name)
+  names = timetable.events.map(event => event.name.of(timetable.text))
   var out = "from,{names.join(",")}\n"
   for from, name in names {
     row = model.longest_chains(timetable, from, repeats)

@@ -35,7 +35,7 @@ test "a forecast equals the event-by-event calculation" (
     if delay.cause() is some(at) {
       gap = timetable.gaps[at]
       expect gap.to == delay.event
-      expect actual[delay.repeat - gap.repeats][gap.from] + gap.minimum
+      expect actual[Int(delay.repeat) - gap.repeats][gap.from] + gap.minimum
         == delay.predicted(timetable)
     } else {
       expect delay.repeat == 0 and held.has((delay.event, delay.late))
@@ -43,10 +43,10 @@ test "a forecast equals the event-by-event calculation" (
   }
 }
 
-fn lone_tram(period: Int, minimum: Int, repeats: Int) -> Timetable {
+fn lone_tram(period: Int, minimum: i32, repeats: i32) -> Timetable {
   Timetable(Draft {
     period,
-    events: [Event { name: "a", kind: :departure, time: max_seconds }],
+    events: [Event { kind: :departure, time: max_seconds }],
     gaps: [Gap { from: 0, to: 0, minimum, repeats }],
   })
 }

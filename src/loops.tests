@@ -52,7 +52,7 @@ test "the tightest loop is a real one, and none requires more time for each repe
 test "a long loop with more slack can be the tighter one" {
   timetable = Timetable(Draft {
     period: 600,
-    events: [Event { name: "a", kind: :departure, time: 0 }],
+    events: [Event { kind: :departure, time: 0 }],
     gaps: [
       Gap { from: 0, to: 0, minimum: 590, repeats: 1 },
       Gap { from: 0, to: 0, minimum: 590_001, repeats: 1000 },

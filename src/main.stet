@@ -83,7 +83,7 @@ type PieceLost {}
 
 fn load(file: cli.FileOrDash) -> Timetable {
   bytes = io.reader_or_stdin(file.path()).read_all()
-  text = bytes.utf8() else fail Rejection { messages: ["the timetable isn't UTF-8 text"] }
+  text = bytes.into_text() else fail Rejection { messages: ["the timetable isn't UTF-8 text"] }
   rejection.accept(text)
 }
 

@@ -1,7 +1,7 @@
 // Made-up timetables, and the plain event-by-event calculation that the other tests compare with.
 // It works in clock times, and calls none of the program's calculations.
 import random
-import ./timetable { Draft, Event, Gap, Kind, Timetable }
+import ./timetable { Draft, Event, Gap, Kind, Span, Timetable }
 
 pub table Scale | events: Size | gaps: Size {
   single        | 1            | 2
@@ -14,11 +14,13 @@ pub table Scale | events: Size | gaps: Size {
 // Times are coarse and slack is often 0, so that ties and loops with no slack are common. Events
 // may be spread over more than one period.
 pub fn any_timetable(scale: Scale, seed: u64) -> Timetable {
-  var rng = random.new(seed), events = List<Event>(), gaps = List<Gap>()
+  var rng = random.new(seed), events = List<Event>(), gaps = List<Gap>(), text = ""
   period = 60 * (1 + rng.below(10))
   for i in 0..scale.events {
     kind = if rng.below(3) == 0 { Kind.arrival } else { Kind.departure }
-    events.push(Event { name: "e{i}", kind, time: 30 * rng.below(12) })
+    start = text.size
+    text.add("e{i}")
+    events.push(Event { name: Span { start, end: text.size }, kind, time: i32(30 * rng.below(12)) })
   }
 
   for _ in 0..scale.gaps {
@@ -31,10 +33,15 @@ pub fn any_timetable(scale: Scale, seed: u64) -> Timetable {
     }
 
     slack = if rng.below(4) == 0 { 0 } else { rng.below(min(room, 150) + 1) }
-    gaps.push(Gap { from, to, minimum: room - slack, repeats })
+    gaps.push(Gap {
+      from: u32(from),
+      to: u32(to),
+      minimum: i32(room - slack),
+      repeats: i32(repeats),
+    })
   }
 
-  Timetable(Draft { period, events, gaps })
+  Timetable(Draft { period, events, gaps, text })
 }
 
 // Returns when each event happens, by repeat and then by event. `held` has events of the first

@@ -1,109 +1,107 @@
 // Reads a timetable file. README.md describes the format.
+import ./lines { Line, Mistake }
 import ./times
-import ./timetable { Draft, Event, Gap, Kind, Period, Repeats }
+import ./timetable { Draft, Event, Gap, Kind, Period, Repeats, Span }
 
-pub data Mistake { line: Size, message: Text }
 pub data NoPeriod {}
 
-// A line that has been split into its words and its quoted reason, without its comment.
-data Line { number: Size, words: List<Str>, reason: Str? }
+const byte_order_mark = "\u{feff}"
 
-const end_of_words = ascii_set("\"#")
-
-pub fn parse(text: Str) -> Draft {
-  var period: Period? = none, events = List<Event>(), gap_lines = List<Line>()
-  var by_name = Map<Text, Size>()
-  for index, written in text.trim_prefix("\u{feff}").lines() {
-    line = split_line(index + 1, written)
-    match line.words.first() else "" {
-      "gap" => gap_lines.push(line)  // These are read last, so that they can name later events.
-      _ if line.reason is not none => fail line.mistake("only a gap has a reason in quotes")
-      "repeat" => {
+pub fn parse(take text: Text) -> Draft {
+  var period: Period? = none, events = List<Event>(), gap_places = List<(Size, Size)>()
+  var by_name = Map<Str, u32>()
+  start = text.size - text.trim_prefix(byte_order_mark).trim_prefix(byte_order_mark).size
+  var line = Line(text, start, 0)
+  while line.next_start < text.size {
+    place = (line.next_start, line.number)
+    line.advance()
+    match keyword(line) {
+      :gap => gap_places.push(place)  // These are read last, so that they can name later events.
+      :repeat => {
         if period is not none { fail line.mistake("there's already a repeat line") }
         period = parse_period(line)
       }
-      "depart" | "arrive" => {
-        event = parse_event(line)
-        if by_name.has(event.name) { fail line.mistake("there's already an event {event.name}") }
-        by_name[event.name] = events.size
-        events.push(event)
+      :event(kind) => {
+        events.push(parse_event(line, kind))
+        if by_name.put(line.words[1].of(text), u32(events.size - 1)) is not none {
+          fail line.mistake("there's already an event {line.shown(1)}")
+        }
       }
-      "" => {}
-      else => fail line.mistake("expected repeat, depart, arrive or gap")
+      :blank => {}
     }
   }
 
-  gaps = gap_lines.map(line => parse_gap(line, by_name))
-  Draft { period: period else fail NoPeriod {}, events, gaps }
+  gaps = gap_places.map(((line_start, lines_before)) => {
+    var gap_line = Line(text, line_start, lines_before)
+    gap_line.advance()
+    parse_gap(gap_line, by_name)
+  })
+
+  Draft { period: period else fail NoPeriod {}, events, gaps, text }
 }
 
-fn Line.mistake(self, message: Str) -> Mistake { Mistake { line: @number, message } }
+type Keyword = gap | repeat | event(Kind) | blank
 
-fn split_line(number: Size, text: Str) -> Line {
-  // Names and reasons are printed as they are, so they mustn't be able to drive a terminal.
-  for char in text.chars {
-    if char.is_unsafe_to_print() and char != '\t' {
-      fail Mistake { line: number, message: "there's a control character" }
-    }
+inline fn keyword(line: Line) -> Keyword {
+  if line.word_count > 0 and line.word(0) == "gap" { return :gap }
+  if line.reason is not none { fail line.mistake("only a gap has a reason in quotes") }
+  if line.word_count == 0 { return :blank }
+  match line.word(0) {
+    "depart" => :event(:departure)
+    "arrive" => :event(:arrival)
+    "repeat" => :repeat
+    else => fail line.mistake("expected repeat, depart, arrive or gap")
   }
-
-  end = text.find_in(end_of_words) else text.size
-  words = text[..end].words().list()
-  quoted = text[end..].strip_prefix("\"") else return Line { number, words, reason: none }
-  (reason, some(rest)) = quoted.cut('"')
-    else fail Mistake { line: number, message: "the reason has no closing quote" }
-
-  if not rest.cut('#').0.is_blank() {
-    fail Mistake { line: number, message: "the reason has to come last" }
-  }
-
-  Line { number, words, reason }
 }
 
 fn parse_period(line: Line) -> Period {
-  [_, length] = line.words else fail line.mistake("expected a line such as: repeat 20m")
-  Period.of(line.length(length)) else fail line.mistake("a timetable can't repeat every 0s")
+  if line.word_count != 2 { fail line.mistake("expected a line such as: repeat 20m") }
+  Period.of(parse_length(line, 1)) else fail line.mistake("a timetable can't repeat every 0s")
 }
 
-fn parse_event(line: Line) -> Event {
-  [keyword, name, clock] =
-    line.words else fail line.mistake("expected a line such as: {line.words[0]} NAME 14:05")
+fn parse_event(line: Line, kind: Kind) -> Event {
+  if line.word_count != 3 {
+    fail line.mistake("expected a line such as: {line.shown(0)} NAME 14:05")
+  }
 
-  time = times.parse_clock(clock)
-    else fail line.mistake("{clock} isn't a time such as 14:05 or 14:05:30, up to 168:00")
+  time = times.parse_clock(line.word(2))
+    else fail line.mistake("{line.shown(2)} isn't a time such as 14:05 or 14:05:30, up to 168:00")
 
-  Event { name, kind: if keyword == "depart" { Kind.departure } else { Kind.arrival }, time }
+  Event { name: line.words[1], kind, time: i32(time) }
 }
 
-fn parse_gap(line: Line, by_name: Map<Text, Size>) -> Gap {
-  if not (4 <= line.words.size <= 5) {
+fn parse_gap(line: Line, by_name: Map<Str, u32>) -> Gap {
+  if not (4 <= line.word_count <= 5) {
     fail line.mistake("expected a line such as: gap FROM TO 4m30s +1 \"reason\"")
   }
 
   Gap {
-    from: line.event(line.words[1], by_name),
-    to: line.event(line.words[2], by_name),
-    minimum: line.length(line.words[3]),
-    repeats: if line.words.get(4) is some(word) { line.repeats(word) } else { 0 },
-    reason: line.reason else "",
+    from: find_event(line, 1, by_name),
+    to: find_event(line, 2, by_name),
+    minimum: i32(parse_length(line, 3)),
+    repeats: if line.word_count == 5 { i32(parse_repeats(line, 4)) } else { 0 },
+    reason: line.reason else Span {},
     line: line.number,
   }
 }
 
-fn Line.event(self, name: Str, by_name: Map<Text, Size>) -> Size {
-  by_name.get(name) else fail @mistake("there's no event {name}")
+fn find_event(line: Line, word: Size, by_name: Map<Str, u32>) -> u32 {
+  by_name.get(line.shown(word)) else fail line.mistake("there's no event {line.shown(word)}")
 }
 
-fn Line.length(self, word: Str) -> times.Seconds {
-  times.parse_length(word) else fail @mistake("{word} isn't a length such as 4m30s, up to 168h")
+fn parse_length(line: Line, word: Size) -> times.Seconds {
+  times.parse_length(line.word(word))
+    else fail line.mistake("{line.shown(word)} isn't a length such as 4m30s, up to 168h")
 }
 
-fn Line.repeats(self, word: Str) -> Repeats {
-  if word.strip_prefix("+") is some(digits)
+fn parse_repeats(line: Line, word: Size) -> Repeats {
+  if line.word(word).strip_prefix("+") is some(digits)
       and digits.parse_digits(10) is some(number)
       and Repeats.of(number) is some(count) {
     return count
   }
 
-  fail @mistake("{word} isn't a number of repeats such as +1, up to +{times.max_seconds}")
+  fail line.mistake(
+    "{line.shown(word)} isn't a number of repeats such as +1, up to +{times.max_seconds}"
+  )
 }

@@ -3,12 +3,12 @@ const sample = "\u{feff}# A shuttle\r\ngap in out 2m +1 \"turn tram #7\" # tight
 test "every part of the format is read" {
   draft = parse(sample)
   expect draft.period == 600
-  expect draft.events == [
-    Event { name: "out", kind: :departure, time: 32_400 },
-    Event { name: "in", kind: :arrival, time: 32_850 },
-  ]
-  expect draft.gaps == [
-    Gap { from: 1, to: 0, minimum: 120, repeats: 1, reason: "turn tram #7", line: 2 },
+  expect draft.events.map(event => event.name.of(sample)) == ["out", "in"]
+  expect draft.events.map(event => Event { ..event, name: Span {} })
+    == [Event { kind: :departure, time: 32_400 }, Event { kind: :arrival, time: 32_850 }]
+  expect draft.gaps.map(gap => gap.reason.of(sample)) == ["turn tram #7", ""]
+  expect draft.gaps.map(gap => Gap { ..gap, reason: Span {} }) == [
+    Gap { from: 1, to: 0, minimum: 120, repeats: 1, line: 2 },
     Gap { from: 0, to: 1, minimum: 420, line: 7 },
   ]
 }

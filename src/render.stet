@@ -13,8 +13,9 @@ pub fn summary(timetable: Timetable) -> Text {
   "{events} and {gaps}, every {length_text(timetable.period)}. No gap is broken.\n"
 }
 
-fn reason(gap: Gap) -> Text {
-  if gap.reason.is_empty() { "gap on line {gap.line}" } else { gap.reason }
+fn reason(timetable: Timetable, gap: Gap) -> Text {
+  written = gap.reason.of(timetable.text)
+  if written.is_empty() { "gap on line {gap.line}" } else { written }
 }
 
 pub fn delays(timetable: Timetable, forecast: Forecast, last_repeat: Size) -> Text {
@@ -27,7 +28,7 @@ pub fn delays(timetable: Timetable, forecast: Forecast, last_repeat: Size) -> Te
       clock_text(delay.scheduled(timetable)),
       clock_text(delay.predicted(timetable)),
       length_text(delay.late),
-      timetable.events[delay.event].name,
+      timetable.name(delay.event),
       if delay.cause() is some(at) {
         cause_text(timetable, timetable.gaps[at])
       } else {
@@ -52,11 +53,11 @@ pub fn delays(timetable: Timetable, forecast: Forecast, last_repeat: Size) -> Te
 }
 
 fn cause_text(timetable: Timetable, gap: Gap) -> Text {
-  "{timetable.events[gap.from].name} ({reason(gap)})"
+  "{timetable.name(gap.from)} ({reason(timetable, gap)})"
 }
 
 fn gap_name(timetable: Timetable, gap: Gap) -> Text {
-  "{timetable.events[gap.from].name} -> {timetable.events[gap.to].name} ({reason(gap)})"
+  "{timetable.name(gap.from)} -> {timetable.name(gap.to)} ({reason(timetable, gap)})"
 }
 
 pub fn savings(timetable: Timetable, best_first: [Saving]) -> Text {
@@ -85,9 +86,9 @@ pub fn margins(timetable: Timetable, all: [Margin], trial_late: Seconds) -> Text
     event = timetable.events[margin.departure]
     rows.push([
       clock_text(event.time),
-      event.name,
+      timetable.name(margin.departure),
       margin.limit.map(limit => length_text(limit.absorbs)) else "any",
-      margin.limit.map(limit => timetable.events[limit.holds_up].name) else "-",
+      margin.limit.map(limit => timetable.name(limit.holds_up)) else "-",
       margin.loop_slack.map(slack => length_text(slack)) else "never",
       "{margin.reaches}",
     ])

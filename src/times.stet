@@ -12,19 +12,29 @@ table Unit | letter: Ascii | seconds: Int {
   second   | 's'           | 1
 }
 
-fn parse_count(digits: Str) -> Seconds? { Seconds.of(try digits.parse_digits(10)) }
-
-// Each unit is optional, but they have to be in order, as in 1h30m or 90s.
-pub fn parse_length(text: Str) -> Seconds? {
-  if text.is_empty() { return none }
-  var rest = text, total = 0
-  for unit in Unit.all {
-    (digits, some(after)) = rest.cut(unit.letter) else continue
-    total += (try parse_count(digits)) * unit.seconds
-    rest = after
+// Reads the digits at `at`, and moves past them.
+inline fn read_count(text: [u8], edit at: Size) -> Seconds? {
+  start = at
+  var count: Seconds = 0
+  while at < text.size and text[at].is_digit() {
+    count = try Seconds.of(count * 10 + Int(text[at] - '0'))
+    at += 1
   }
 
-  if rest.is_empty() { Seconds.of(total) } else { none }
+  if at == start { none } else { count }
+}
+
+// Each unit is optional, but they have to be in order, as in 1h30m or 90s.
+pub fn parse_length(text: [u8]) -> Seconds? {
+  var at: Size = 0, total = 0, last_unit = max_seconds
+  loop {
+    count = try read_count(text, edit at)
+    letter = try text.get(at)
+    unit = (try Unit.all.first_where(unit => unit.letter == letter)).seconds
+    if unit >= last_unit { return none }
+    (at, total, last_unit) = (at + 1, total + count * unit, unit)
+    if at == text.size { return Seconds.of(total) }
+  }
 }
 
 pub fn length_text(seconds: Size) -> Text {
@@ -38,17 +48,22 @@ pub fn length_text(seconds: Size) -> Text {
   text
 }
 
-fn parse_sixtieths(digits: Str) -> Seconds? {
-  count = try parse_count(digits)
-  if digits.size == 2 and count < 60 { count } else { none }
+// Reads a colon and two digits at `at`, and moves past them.
+inline fn read_sixtieths(text: [u8], edit at: Size) -> Seconds? {
+  end = at + 3
+  if (try text.get(at)) != ':' { return none }
+  at += 1
+  count = try read_count(text, edit at)
+  if at == end and count < 60 { count } else { none }
 }
 
 // Reads 14:05 or 14:05:30. As in most timetables, 25:10 is ten past one on the next morning.
-pub fn parse_clock(text: Str) -> Seconds? {
-  (hours, some(rest)) = text.cut(':') else return none
-  (minutes, seconds) = rest.cut(':')
-  whole_minutes = (try parse_count(hours)) * 60 + (try parse_sixtieths(minutes))
-  Seconds.of(whole_minutes * 60 + (try parse_sixtieths(seconds else "00")))
+pub fn parse_clock(text: [u8]) -> Seconds? {
+  var at: Size = 0
+  hours = try read_count(text, edit at)
+  minutes = try read_sixtieths(text, edit at)
+  seconds = if at == text.size { 0 } else { try read_sixtieths(text, edit at) }
+  if at == text.size { Seconds.of(hours * 3600 + minutes * 60 + seconds) } else { none }
 }
 
 pub fn clock_text(seconds: Size) -> Text {

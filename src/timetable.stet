@@ -1,6 +1,6 @@
 // A repeating timetable, which is only accepted if it keeps its own minimum gaps.
 import graph
-import ./times { Seconds }
+import ./times
 
 pub type Period = Int where 1 <= it <= times.max_seconds
 
@@ -9,33 +9,41 @@ pub type Repeats = Int where 0 <= it <= times.max_seconds
 
 pub type Kind = departure | arrival
 
+// A stretch of the timetable's text. Names and reasons stay there, so that none has to be copied.
+pub data Span { start: Size = 0, end: Size = 0 }
+
+// Seconds or Repeats, in half the space.
+type Narrow = i32 where 0 <= it <= times.max_seconds
+
 // `time` is when the event is scheduled in the first repeat.
-pub data Event { name: Text, kind: Kind, time: Seconds }
+pub data Event { name: Span = Span {}, kind: Kind, time: Narrow }
 
 // Event `to`, that many `repeats` later, can't happen until `minimum` after event `from`.
 pub data Gap {
-  from: Size,
-  to: Size,
-  minimum: Seconds,
-  repeats: Repeats = 0,
-  reason: Text = "",
+  from: u32,
+  to: u32,
+  minimum: Narrow,
+  repeats: Narrow = 0,
+  reason: Span = Span {},
   line: Size = 0,
 }
 
 // A timetable as it was written, before its gaps are checked.
-pub data Draft { period: Period, events: List<Event>, gaps: List<Gap> }
+pub data Draft { period: Period, events: List<Event>, gaps: List<Gap>, text: Text = "" }
   where every gap in gaps { gap.from < events.size and gap.to < events.size }
 
-pub data BrokenGaps { gaps: List<Gap> }
+// A failure hands the draft back, so that its events can be named.
+pub data BrokenGaps { gaps: List<Gap>, draft: Draft }
 
 // Each of these events waits for the one before it, and the first for the last, all in one repeat.
-pub data Deadlock { events: List<Size> }
+pub data Deadlock { events: List<Size>, draft: Draft }
 
 // Events are in order of time, and each comes after all that it waits for in its own repeat.
 pub type Timetable {
   pub readonly period: Period,
   pub readonly events: List<Event>,
   pub readonly gaps: List<Gap>,
+  pub readonly text: Text,
 }
   where every gap in gaps {
     gap.from < events.size
@@ -59,37 +67,44 @@ spec fn is_broken(draft: Draft, gap: Gap) -> Bool {
   first.time + gap.minimum > second.time + gap.repeats * draft.period
 }
 
-pub fn Timetable.new(draft: Draft) -> Timetable {
+pub fn Timetable.new(take draft: Draft) -> Timetable {
   // A timetable is rejected for its gaps just when it breaks one, and then all of those are given.
-  claim (fails BrokenGaps) == draft.gaps.any(gap => is_broken(draft, gap))
-  claim if fails BrokenGaps { gaps } { gaps == draft.gaps.filter(gap => is_broken(draft, gap)) }
+  tested claim (fails BrokenGaps) == draft.gaps.any(gap => is_broken(draft, gap))
+  tested claim if fails BrokenGaps { gaps, .. } {
+    gaps == draft.gaps.filter(gap => is_broken(draft, gap))
+  }
 
   broken = draft.gaps.filter(gap => scheduled_gap(draft.period, draft.events, gap) < gap.minimum)
-  if not broken.is_empty() { fail BrokenGaps { gaps: broken } }
+  if not broken.is_empty() { fail BrokenGaps { gaps: broken, draft } }
 
-  order = running_order(draft)
-  var place = List.filled(order.size, 0)
-  for at, event in order { place[event] = at }
+  order = running_order(draft) catch cycle {
+    fail Deadlock { events: cycle.nodes.reversed().map(event => Size(event)), draft }
+  }
+
+  var place = List.filled(order.size, u32(0)), gaps = take draft.gaps
+  for at, event in order { place[event] = u32(at) }
+  for edit gap in gaps { (gap.from, gap.to) = (place[gap.from], place[gap.to]) }
   Timetable {
     period: draft.period,
     events: order.map(event => draft.events[event]),
-    gaps: draft.gaps.map(gap => Gap { ..gap, from: place[gap.from], to: place[gap.to] }),
+    gaps,
+    text: take draft.text,
   }
 }
 
 // No kept gap goes back in time, so a stable sort by time leaves each event after those it waits
 // for.
 fn running_order(draft: Draft) -> List<u32> {
-  var waits_for = List.filled(draft.events.size, List<Int>())
+  var waits_for = List<(Int, Int)>()
+  waits_for.reserve_exact(draft.gaps.size)
   for gap in draft.gaps {
-    if gap.repeats == 0 { waits_for[gap.to].push(gap.from) }
+    if gap.repeats == 0 { waits_for.push((gap.to, gap.from)) }
   }
 
-  order = graph.Graph.of_lists(waits_for).reverse_toposort() catch cycle {
-    fail Deadlock { events: cycle.nodes.reversed().map(event => Size(event)) }
-  }
-
-  order.sorted_by(event => draft.events[event].time)
+  waits = graph.Graph.from_edges(draft.events.size, waits_for) else panic("the graph is too large")
+  var order = waits.reverse_toposort()
+  order.sort_by_int(event => draft.events[event].time)
+  order
 }
 
 // How late a gap's first event can be before it holds up the second.
@@ -103,4 +118,10 @@ pub fn Timetable.scheduled(self, event: Size, repeat: Size) -> Size {
 
 pub fn Timetable.is_departure(self, event: Size) -> Bool { @events[event].kind is :departure }
 
-pub fn Timetable.find(self, name: Str) -> Size? { @events.find_where(event => event.name == name) }
+pub inline fn Span.of(self, text: Str) -> Str { text[@start..@end] }
+
+pub fn Timetable.name(self, event: Size) -> Str { @events[event].name.of(@text) }
+
+pub fn Timetable.find(self, name: Str) -> Size? {
+  @events.find_where(event => event.name.of(@text) == name)
+}

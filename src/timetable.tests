@@ -1,11 +1,11 @@
-fn draft_of(event_times: [Seconds], gaps: List<Gap>) -> Draft {
+fn draft_of(event_times: [i32], gaps: List<Gap>) -> Draft {
   events = List.filled_by(event_times.size, i => Event {
-    name: "e{i}",
+    name: Span { start: 2 * i, end: 2 * i + 2 },
     kind: :departure,
     time: event_times[i],
   })
 
-  Draft { period: 600, events, gaps }
+  Draft { period: 600, events, gaps, text: "e0e1e2e3" }
 }
 
 test "a gap that's kept exactly is accepted, and one second more is rejected" {
@@ -25,14 +25,15 @@ test "a gap that's kept exactly is accepted, and one second more is rejected" {
 
 test "events are put in order of time, and then after those that they wait for" {
   timetable = Timetable(draft_of([60, 60, 0, 60], [Gap { from: 1, to: 0, minimum: 0 }]))
-  expect timetable.events.map(event => event.name) == ["e2", "e1", "e0", "e3"]
+  expect timetable.events.map(event => event.name.of(timetable.text)) == ["e2", "e1", "e0", "e3"]
   expect timetable.gaps == [Gap { from: 1, to: 2, minimum: 0 }]
 }
 
 test "events that wait for each other are rejected" {
   gaps: List<Gap> = [Gap { from: 1, to: 2, minimum: 0 }, Gap { from: 2, to: 1, minimum: 0 }]
-  expect Timetable(draft_of([0, 60, 60], gaps)) fails Deadlock { events: [2, 1] }
+  expect Timetable(draft_of([0, 60, 60], gaps)) fails Deadlock { events: [2, 1], .. }
   expect Timetable(draft_of([0], [Gap { from: 0, to: 0, minimum: 0 }])) fails Deadlock {
     events: [0],
+    ..,
   }
 }
