@@ -29,6 +29,21 @@ pub inline fn Line.word(self, at: Size) -> [u8] { @text.bytes[@words[at].start..
 
 pub fn Line.shown(self, at: Size) -> Str { @words[at].of(@text) }
 
+// Whether the next line's first word begins with this letter.
+pub inline fn Line.next_begins_with(self, letter: u8) -> Bool {
+  for byte in @text.bytes[@next_start..] {
+    if byte is not ' ' | '\t' { return byte == letter }
+  }
+
+  false
+}
+
+// Passes over the next line, without reading or checking it.
+pub inline fn Line.skip(edit self) {
+  @next_start = min(@next_start + @text.bytes[@next_start..].find_or_end('\n') + 1, @text.size)
+  @number += 1
+}
+
 // Moves on to the next line.
 pub fn Line.advance(edit self) {
   bytes = @text.bytes

@@ -1,5 +1,7 @@
 // Reads a timetable file. README.md describes the format.
-import ./lines { Line, Mistake }
+import parallel
+import ./lines { Line }
+import ./names { Names }
 import ./times
 import ./timetable { Draft, Event, Gap, Kind, Period, Repeats, Span }
 
@@ -7,37 +9,127 @@ pub data NoPeriod {}
 
 const byte_order_mark = "\u{feff}"
 
-pub fn parse(take text: Text) -> Draft {
-  var period: Period? = none, events = List<Event>(), gap_places = List<(Size, Size)>()
-  var by_name = Map<Str, u32>()
-  start = text.size - text.trim_prefix(byte_order_mark).trim_prefix(byte_order_mark).size
-  var line = Line(text, start, 0)
-  while line.next_start < text.size {
-    place = (line.next_start, line.number)
+// What one thread finds in some whole lines of the text.
+data Piece {
+  periods: List<Period> = [],
+  events: List<Event> = [],
+  line_count: Size = 0,
+  gap_count: Size = 0,
+}
+
+pub fn parse(take text: Text, piece_size: Size = 32 * 1024) -> Draft {
+  // Threads may come upon mistakes in any order, so the one to report is looked for afresh.
+  (period, events, gaps) = parse_in_pieces(text, piece_size) catch _ {
+    find_first_mistake(text)
+    fail NoPeriod {}
+  }
+
+  Draft { period, events, gaps, text }
+}
+
+// Two marks at the start are passed over, as they always have been.
+fn first_line_start(text: Str) -> Size {
+  text.size - text.trim_prefix(byte_order_mark).trim_prefix(byte_order_mark).size
+}
+
+type Unsound {}
+
+// Gaps are read last, so that they can name later events.
+fn parse_in_pieces(text: Str, piece_size: Size) -> (Period, List<Event>, List<Gap>) {
+  spans = cut_into_pieces(text, piece_size)
+  var pieces = parallel.map(spans, span => parse_all_but_gaps(text, span))
+  [period] = pieces.flat_map(piece => copy piece.periods) else fail Unsound {}
+
+  var events = List<Event>(), lines_before: List<Int> = [0], gaps_before: List<Int> = [0]
+  events.reserve_exact(pieces.sum(piece => Int(piece.events.size)))
+  for at, edit piece in pieces {
+    events.append(piece.events.take())
+    lines_before.push(lines_before[at] + piece.line_count)
+    gaps_before.push(gaps_before[at] + piece.gap_count)
+  }
+
+  var names = Names(text, events)
+  for event in 0..events.size {
+    if not names.add(event) { fail Unsound {} }
+  }
+
+  var gaps = List.filled(gaps_before[spans.size], Gap { from: 0, to: 0, minimum: 0 })
+  parallel.parts(edit gaps, gaps_before, (at, edit part) => {
+    var line = Line(text, spans[at].start, lines_before[at])
+    for edit gap in part {
+      while not line.next_begins_with('g') { line.skip() }
+      line.advance()
+      if keyword(line) is not :gap { fail Unsound {} }
+      gap = parse_gap(line, name => names.find(name))
+    }
+  })
+
+  (period, events, gaps)
+}
+
+fn cut_into_pieces(text: Str, piece_size: Size) -> List<Span> {
+  var spans = List<Span>(), start = first_line_start(text)
+  while start < text.size {
+    last_line = min(start + piece_size, text.size)
+    end = min(last_line + text.bytes[last_line..].find_or_end('\n') + 1, text.size)
+    spans.push(Span { start, end })
+    start = end
+  }
+
+  spans
+}
+
+fn parse_all_but_gaps(text: Str, span: Span) -> Piece {
+  var piece = Piece {}, line = Line(text, span.start, 0)
+  while line.next_start < span.end {
+    if line.next_begins_with('g') {
+      piece.gap_count += 1
+      line.skip()
+      continue
+    }
+
     line.advance()
     match keyword(line) {
-      :gap => gap_places.push(place)  // These are read last, so that they can name later events.
-      :repeat => {
-        if period is not none { fail line.mistake("there's already a repeat line") }
-        period = parse_period(line)
-      }
-      :event(kind) => {
-        events.push(parse_event(line, kind))
-        if by_name.put(line.words[1].of(text), u32(events.size - 1)) is not none {
-          fail line.mistake("there's already an event {line.shown(1)}")
-        }
-      }
-      :blank => {}
+      :repeat => piece.periods.push(parse_period(line))
+      :event(kind) => piece.events.push(parse_event(line, kind))
+      :gap | :blank => {}
     }
   }
 
-  gaps = gap_places.map(((line_start, lines_before)) => {
-    var gap_line = Line(text, line_start, lines_before)
-    gap_line.advance()
-    parse_gap(gap_line, by_name)
-  })
+  piece.line_count = line.number
+  piece
+}
 
-  Draft { period: period else fail NoPeriod {}, events, gaps, text }
+// Fails with the first mistake in the text, if it has one. Those in a gap's words come last.
+fn find_first_mistake(text: Str) {
+  var has_period = false, names = Set<List<u8>>(), line = Line(text, first_line_start(text), 0)
+  while line.next_start < text.size {
+    line.advance()
+    match keyword(line) {
+      :repeat => {
+        if has_period { fail line.mistake("there's already a repeat line") }
+        _ = parse_period(line)
+        has_period = true
+      }
+      :event(kind) => {
+        _ = parse_event(line, kind)
+        if names.has(line.word(1)) {
+          fail line.mistake("there's already an event {line.shown(1)}")
+        }
+
+        names.add(line.word(1))
+      }
+      :gap | :blank => {}
+    }
+  }
+
+  line = Line(text, first_line_start(text), 0)
+  while line.next_start < text.size {
+    line.advance()
+    if keyword(line) is :gap {
+      _ = parse_gap(line, name => if names.has(name) { u32(0) } else { none })
+    }
+  }
 }
 
 type Keyword = gap | repeat | event(Kind) | blank
@@ -70,14 +162,14 @@ fn parse_event(line: Line, kind: Kind) -> Event {
   Event { name: line.words[1], kind, time: i32(time) }
 }
 
-fn parse_gap(line: Line, by_name: Map<Str, u32>) -> Gap {
+inline fn parse_gap(line: Line, find: fn([u8]) -> u32?) -> Gap {
   if not (4 <= line.word_count <= 5) {
     fail line.mistake("expected a line such as: gap FROM TO 4m30s +1 \"reason\"")
   }
 
   Gap {
-    from: find_event(line, 1, by_name),
-    to: find_event(line, 2, by_name),
+    from: find_event(line, 1, find),
+    to: find_event(line, 2, find),
     minimum: i32(parse_length(line, 3)),
     repeats: if line.word_count == 5 { i32(parse_repeats(line, 4)) } else { 0 },
     reason: line.reason else Span {},
@@ -85,8 +177,8 @@ fn parse_gap(line: Line, by_name: Map<Str, u32>) -> Gap {
   }
 }
 
-fn find_event(line: Line, word: Size, by_name: Map<Str, u32>) -> u32 {
-  by_name.get(line.shown(word)) else fail line.mistake("there's no event {line.shown(word)}")
+inline fn find_event(line: Line, word: Size, find: fn([u8]) -> u32?) -> u32 {
+  find(line.word(word)) else fail line.mistake("there's no event {line.shown(word)}")
 }
 
 fn parse_length(line: Line, word: Size) -> times.Seconds {

@@ -1,3 +1,5 @@
+import ./lines { Mistake }
+
 const sample = "\u{feff}# A shuttle\r\ngap in out 2m +1 \"turn tram #7\" # tight\n\nrepeat\t10m\ndepart out 9:00 # early\narrive in 9:07:30\ngap out in 7m"
 
 test "every part of the format is read" {
@@ -40,3 +42,30 @@ test "damaged input is read or refused, without a panic" (position: u16, new_byt
   if new_byte is some(byte) { input[index] = byte } else { input.truncate(index) }
   _ = parse(input.utf8_lossy()) catch _ { return }
 }
+
+test "pieces of any size give the same draft, and are refused just when there's a mistake" {
+  extra = each(" ", "\n", "\n \t", "\r", "\"", "#", "g", "é", "\nrepeat 1h\n", "\narrive in 1:00\n")
+  for position in byte_order_mark.size..=sample.size {
+    var input: Text = sample
+    input.insert(position, extra)
+    for piece_size in [0, 20, 60] { check_pieces(input, piece_size) }
+  }
+}
+
+fn check_pieces(input: Str, piece_size: Size) {
+  find_first_mistake(input) catch _ {
+    expect parse(input, piece_size) fails Mistake { .. }
+    return
+  }
+
+  if not input.lines().any(line => line.words().first() == "repeat") {
+    expect parse(input, piece_size) fails NoPeriod {}
+    return
+  }
+
+  expect parse(input, piece_size) == parse(input)
+}
+
+expect mistake_in("gap a b 1m\ngap a a 1m \"") == "4: the reason has no closing quote"
+expect mistake_in("arrive a 9:00\nleave") == "3: there's already an event a"
+expect mistake_in("gaps a a 1m +1") == "3: expected repeat, depart, arrive or gap"
