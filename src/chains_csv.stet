@@ -1,12 +1,9 @@
 // Writes the table of longest chains as CSV.
 import hint
-import parallel
 import ./chains { Band, Longest }
 import ./maxplus { lanes }
+import ./pages
 import ./timetable { Repeats, Timetable }
-
-// This many bands are worked out at once, while those before them are being written.
-const bands_at_once = 4
 
 // Cells are written for this many columns at a time, so that their entries stay in the L1 cache.
 const block_columns = 64
@@ -33,24 +30,15 @@ pub fn write<E>(timetable: Timetable, repeats: Repeats, add: nonblocking fn([u8]
 
   longest = Longest(timetable, repeats)
   cells = Cells.up_to(longest.upper_bound(timetable))
-  band_count = timetable.events.size.ceil_div(lanes)
-  var bands = List.filled(bands_at_once, Band())
-  var batches = List.filled(2, List.filled(bands_at_once, Page {}))
-  _ = batches.pipeline(
-    band_count.ceil_div(bands_at_once),
-    (batch, edit pages) => {
-      done = batch * bands_at_once
-      pages.truncate(band_count - done)
-      parallel.each_index(pages.size, k => {
-        bands[k].fill(timetable, longest, (done + k) * lanes)
-        pages[k].fill(timetable, longest, bands[k], (done + k) * lanes, cells)
-      })
-
-      true
+  pages.in_order(
+    timetable.events.size.ceil_div(lanes),
+    Band(),
+    Page {},
+    (number, edit band, edit page) => {
+      band.fill(timetable, longest, number * lanes)
+      page.fill(timetable, longest, band, number * lanes, cells)
     },
-    (_, edit pages) => {
-      for page in pages { add(page.buffer[..page.size]) }
-    },
+    page => add(page.buffer[..page.size]),
   )
 }
 

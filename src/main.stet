@@ -1,6 +1,7 @@
 // The command line. Only this module reads or writes anything.
 import cli
 import io
+import parallel
 import ./advice
 import ./chains
 import ./chains_csv
@@ -79,7 +80,7 @@ const exit_output_lost = 3
 
 type BadRequest { message: Text }
 type OutputLost { cause: Text }
-type PieceLost {}
+type PrintFailed {}
 
 fn load(file: cli.FileOrDash) -> Timetable {
   bytes = io.reader_or_stdin(file.path()).read_all()
@@ -87,33 +88,35 @@ fn load(file: cli.FileOrDash) -> Timetable {
   rejection.accept(text)
 }
 
-fn print(text: Str) {
-  io.with_stdout(add => add(text)) catch e { fail OutputLost { cause: e.text() } }
-}
-
-// `fill` prints by `print_piece`. If that fails, `with_stdout` finds out why.
-fn print_in_pieces(fill: fn() fails PieceLost) {
+// `fill` prints by `print`. If that fails, `with_stdout` finds out why.
+fn with_output(fill: fn() fails PrintFailed) {
   io.with_stdout(_ => {
-    fill() catch PieceLost(_) {}
+    fill() catch PrintFailed(_) {}
   }) catch e {
     fail OutputLost { cause: e.text() }
   }
 }
 
 // Unlike the function that `with_stdout` offers, this can be called while other threads work.
-fn print_piece(bytes: [u8]) {
+fn print(bytes: [u8]) {
   Stdout.write(bytes)
-  if Stdout.flush() is :failed(_) { fail PieceLost {} }
+  if Stdout.flush() is :failed(_) { fail PrintFailed {} }
 }
 
-fn report(timetable: Timetable, options: ReportOptions) -> Text {
+fn check(timetable: Timetable) { with_output(() => print(render.summary(timetable))) }
+
+fn report(timetable: Timetable, options: ReportOptions) {
   late = options.late.seconds
-  render.summary(timetable)
-    + render.margins(timetable, margins.margins(timetable, late), late)
-    + render.tightest_loop(timetable, loops.tightest(timetable))
+  (all, tightest) =
+    parallel.both_complete(() => margins.margins(timetable, late), () => loops.tightest(timetable))
+  with_output(() => {
+    print(render.summary(timetable))
+    render.margins(timetable, all, late, print)
+    print(render.tightest_loop(timetable, tightest))
+  })
 }
 
-fn delay(timetable: Timetable, holdups: [Holdup], options: DelayOptions) -> Text {
+fn delay(timetable: Timetable, holdups: [Holdup], options: DelayOptions) {
   incidents = holdups.map(holdup => Incident {
     event: timetable.find(holdup.name)
       else fail BadRequest { message: "there's no event {holdup.name}" },
@@ -122,8 +125,13 @@ fn delay(timetable: Timetable, holdups: [Holdup], options: DelayOptions) -> Text
 
   last_repeat = options.horizon.seconds / timetable.period
   forecast = Forecast(timetable, incidents, last_repeat)
-  savings = advice.savings(timetable, forecast, options.extra.seconds, savings_shown)
-  render.delays(timetable, forecast, last_repeat) + render.savings(timetable, savings)
+  with_output(() => {
+    (_, savings) = parallel.both_complete(
+      () => render.delays(timetable, forecast, last_repeat, print),
+      () => advice.savings(timetable, forecast, options.extra.seconds, savings_shown),
+    )
+    print(render.savings(timetable, savings))
+  })
 }
 
 fn print_chains(timetable: Timetable, options: ChainsOptions) {
@@ -131,14 +139,14 @@ fn print_chains(timetable: Timetable, options: ChainsOptions) {
     fail BadRequest { message: "--repeats can't look more than 168h ahead" }
   }
 
-  print_in_pieces(() => chains_csv.write(timetable, options.repeats, print_piece))
+  with_output(() => chains_csv.write(timetable, options.repeats, print))
 }
 
 fn run(command: Command) {
   match command {
-    :check(file) => print(render.summary(load(file)))
-    :report(file, options) => print(report(load(file), options))
-    :delay(file, holdups, options) => print(delay(load(file), holdups, options))
+    :check(file) => check(load(file))
+    :report(file, options) => report(load(file), options)
+    :delay(file, holdups, options) => delay(load(file), holdups, options)
     :chains(file, options) => print_chains(load(file), options)
   }
 }

@@ -2,6 +2,7 @@
 import unicode
 import ./advice { Saving }
 import ./forecast { Forecast }
+import ./listings
 import ./loops { Loop }
 import ./margins { Margin }
 import ./times { Seconds, clock_text, length_text }
@@ -18,23 +19,17 @@ fn reason(timetable: Timetable, gap: Gap) -> Text {
   if written.is_empty() { "gap on line {gap.line}" } else { written }
 }
 
-pub fn delays(timetable: Timetable, forecast: Forecast, last_repeat: Size) -> Text {
-  latest = forecast.delays.max_by(delay => delay.predicted(timetable))
-    else return "Everything is on time.\n"
-  var rows: List<List<Text>> = [["Scheduled", "Predicted", "Late", "Event", "Held up by"]]
-  var departures = 0, total = 0
-  for delay in forecast.delays.sorted_by(delay => delay.scheduled(timetable)) {
-    rows.push([
-      clock_text(delay.scheduled(timetable)),
-      clock_text(delay.predicted(timetable)),
-      length_text(delay.late),
-      timetable.name(delay.event),
-      if delay.cause() is some(at) {
-        cause_text(timetable, timetable.gaps[at])
-      } else {
-        "the incident"
-      },
-    ])
+pub fn delays<E>(
+  timetable: Timetable,
+  forecast: Forecast,
+  last_repeat: Size,
+  print: nonblocking fn([u8]) fails E,
+) {
+  if forecast.delays.is_empty() { return print("Everything is on time.\n") }
+  listings.delays(timetable, forecast.delays, print)
+  var departures = 0, total = 0, latest: Size = 0
+  for delay in forecast.delays {
+    latest = max(latest, delay.predicted(timetable))
     if timetable.is_departure(delay.event) {
       departures += 1
       total += delay.late
@@ -42,18 +37,14 @@ pub fn delays(timetable: Timetable, forecast: Forecast, last_repeat: Size) -> Te
   }
 
   ending = if forecast.recovers {
-    "Everything is on time after {clock_text(latest.predicted(timetable))}."
+    "Everything is on time after {clock_text(latest)}."
   } else {
     followed = (last_repeat + 1).with_noun("repeat", "repeats")
     "Trams are still late after {followed}, which is as far as this looks. See --for."
   }
 
-  unicode.format_table(rows, [:left, :left, :right])
-    + "\n{departures.with_noun("departure is", "departures are")} late, by {length_text(total)} in all.\n{ending}\n"
-}
-
-fn cause_text(timetable: Timetable, gap: Gap) -> Text {
-  "{timetable.name(gap.from)} ({reason(timetable, gap)})"
+  late = departures.with_noun("departure is", "departures are")
+  print("\n{late} late, by {length_text(total)} in all.\n{ending}\n")
 }
 
 fn gap_name(timetable: Timetable, gap: Gap) -> Text {
@@ -76,26 +67,15 @@ pub fn savings(timetable: Timetable, best_first: [Saving]) -> Text {
     + unicode.format_table(rows, [:right, :right])
 }
 
-pub fn margins(timetable: Timetable, all: [Margin], trial_late: Seconds) -> Text {
-  if all.is_empty() { return "\nThere are no departures.\n" }
-  reaches = "{length_text(trial_late)} reaches"
-  var rows: List<List<Text>> = [
-    ["Time", "Departure", "Absorbs", "Then holds up", "Returns above", reaches],
-  ]
-  for margin in all.sorted_by(margin => (margin.limit is none, margin.limit?.absorbs else 0)) {
-    event = timetable.events[margin.departure]
-    rows.push([
-      clock_text(event.time),
-      timetable.name(margin.departure),
-      margin.limit.map(limit => length_text(limit.absorbs)) else "any",
-      margin.limit.map(limit => timetable.name(limit.holds_up)) else "-",
-      margin.loop_slack.map(slack => length_text(slack)) else "never",
-      "{margin.reaches}",
-    ])
-  }
-
-  "\nHow much lateness each departure can absorb, least first:\n"
-    + unicode.format_table(rows, [:left, :left, :right, :left, :right, :right])
+pub fn margins<E>(
+  timetable: Timetable,
+  all: [Margin],
+  trial_late: Seconds,
+  print: nonblocking fn([u8]) fails E,
+) {
+  if all.is_empty() { return print("\nThere are no departures.\n") }
+  print("\nHow much lateness each departure can absorb, least first:\n")
+  listings.margins(timetable, all, trial_late, print)
 }
 
 pub fn tightest_loop(timetable: Timetable, found: Loop?) -> Text {
