@@ -2,16 +2,21 @@
 // its closure, without working out the rest.
 //
 // This is Gaussian elimination. Taking a node out joins each arc that enters it to each that leaves
-// it, so the chains between the other nodes keep their weights. The few nodes that are left are
-// closed as a dense table. Then the others are put back, last first, and each of their arcs learns
-// the heaviest way back from its end to its start.
-import ./maxplus { Table, Weight, joined, no_chain }
+// it, so the chains between the other nodes keep their weights. Among the few that are left, vector
+// products find each arc's heaviest way back, from its end to its start. Then the others are put
+// back, last first, and their arcs learn the same.
+import parallel
+import ./maxplus { Lanes, Weight, lanes, no_chain, no_chains }
 
-// Joining one pair of arcs takes about as long as one node adds for this many entries of the table.
-const entries_per_pair = 600
+// The nodes with the fewest pairs of arcs are taken out first, since they add the fewest new ones.
+// Beyond the last of these limits, the new arcs would slow the products more than the node does.
+const pair_limits = [1, 2, 4, 6, 9, 12, 16, 20]
+
+// The bands of the closure are divided among this many jobs.
+const jobs = 16
 
 // `node` is the one at the arc's other end.
-data Arc { node: u32, weight: Weight }
+pub data Arc { node: u32, weight: Weight }
 
 data Node {
   // These lead to different nodes, which are all still in for as long as this one is.
@@ -36,13 +41,11 @@ pub fn Network.new(size: Size) -> Network {
   }
 }
 
-pub fn Network.connect(edit self, from: u32, to: u32, weight: Weight) {
-  @raise(from, 0, [Arc { node: to, weight }])
-}
+pub fn Network.connect(edit self, from: u32, arcs: [Arc]) { @raise(from, 0, arcs) }
 
 // Raises the arcs that leave `from` by a chain of weight `first`, followed by each of `onward`.
 fn Network.raise(edit self, from: u32, first: Weight, onward: [Arc]) {
-  for arc in onward { @row[arc.node] = joined(first, arc.weight) }
+  for arc in onward { @row[arc.node] = max(@row[arc.node], first + arc.weight) }
   @loops[from] = max(@loops[from], replace(edit @row[from], no_chain))
   for edit arc in @nodes[from].leaving {
     arc.weight = max(arc.weight, replace(edit @row[arc.node], no_chain))
@@ -57,13 +60,10 @@ fn Network.raise(edit self, from: u32, first: Weight, onward: [Arc]) {
   }
 }
 
-// `thrift` only decides how much is left to the dense table, and never changes the answer.
-pub fn Network.heaviest_loops(take self, thrift: Size = entries_per_pair) -> List<Weight> {
+// `limits` only decides how much is left to the products, and never changes the answer.
+pub fn Network.heaviest_loops(take self, limits: [Int] = pair_limits) -> List<Weight> {
   var core = List.filled_by(@nodes.size, node => u32(node)), taken_out = List<u32>()
-
-  // The nodes with the fewest pairs of arcs go first, since they add the fewest new ones.
-  var max_pairs = 1
-  while not core.is_empty() and max_pairs * thrift <= core.size * core.size {
+  for max_pairs in limits {
     for node in core {
       if @nodes[node].entering_count * @nodes[node].leaving.size > max_pairs { continue }
       @take_out(node)
@@ -71,7 +71,6 @@ pub fn Network.heaviest_loops(take self, thrift: Size = entries_per_pair) -> Lis
     }
 
     core.retain(node => not @nodes[node].is_out)
-    max_pairs += 1 + max_pairs / 4
   }
 
   @close(core)
@@ -96,17 +95,63 @@ fn Network.take_out(edit self, node: u32) {
 
 // From here on, an arc that leaves a node that's in has the weight of the way back.
 fn Network.close(edit self, core: [u32]) {
-  var place = List.filled(@nodes.size, u32(0)), chains = Table.new(core.size, core.size)
+  var place = List.filled(@nodes.size, u32(0))
   for at, node in core { place[node] = u32(at) }
-  for at, node in core {
-    for arc in @nodes[node].leaving { chains.raise(at, place[arc.node], arc.weight) }
-    @nodes[node].entering = []
+  var rows = Rows { starts: [0], arcs: [] }
+  for node in core {
+    for arc in @nodes[node].leaving { rows.arcs.push(Arc { ..arc, node: place[arc.node] }) }
+    rows.starts.push(rows.arcs.size)
   }
 
-  chains.close()
+  ways_back = rows.ways_back()
   for at, node in core {
-    @loops[node] = max(@loops[node], chains.get(at, at))
-    for edit arc in @nodes[node].leaving { arc.weight = chains.get(place[arc.node], at) }
+    for offset, edit arc in @nodes[node].leaving {
+      way_back = ways_back[rows.starts[at] + offset]
+      @loops[node] = max(@loops[node], arc.weight + way_back)
+      arc.weight = way_back
+    }
+  }
+}
+
+// The arcs that leave node n are `arcs[starts[n]..starts[n + 1]]`.
+data Rows { starts: List<Size>, arcs: List<Arc> }
+
+// For each arc, the heaviest chain from its end to its start.
+fn Rows.ways_back(self) -> List<Weight> {
+  size = @starts.size - 1
+  job_size = (size / jobs + 1).round_up(lanes)
+  parts = parallel.filled_by(size.ceil_div(job_size), job => {
+    var found = List<Weight>(), band = List.filled(size, no_chains)
+    for node in job * job_size..min((job + 1) * job_size, size) {
+      if node % lanes == 0 { @find_chains_to(node, edit band) }
+      for arc in @arcs[@starts[node]..@starts[node + 1]] {
+        found.push(band[arc.node][node % lanes])
+      }
+    }
+
+    found
+  })
+
+  parts.flatten()
+}
+
+// Fills `band` with the closure's columns from `first` on, one in each lane, by multiplying it by
+// the arcs until nothing changes.
+simd fn Rows.find_chains_to(self, first: Size, edit band: [Lanes]) {
+  band.fill(no_chains)
+  for lane in 0..min(lanes, band.size - first) { band[first + lane][lane] = 0 }
+  var is_rising = true
+  while is_rising {
+    is_rising = false
+    for node in reverse 0..band.size {
+      var best = band[node]
+      for arc in @arcs[@starts[node]..@starts[node + 1]] {
+        best = maxplus.raised(best, band[arc.node], arc.weight)
+      }
+
+      is_rising |= maxplus.is_any_heavier(best, band[node])
+      band[node] = best
+    }
   }
 }
 

@@ -1,31 +1,42 @@
 import random
-
-table Thrift  | entries: Size {
-  no_table    | 0
-  small_table | 20
-  whole_table | 1_000_000
-}
+import ./model
 
 // Light arcs make some chains too light to count.
 test "the loops equal the diagonal of the whole closure" (
   nodes: u8,
   arcs: u8,
-  thrift: Thrift,
+  limits: List<u8>,
   is_light: Bool,
   seed: u64,
 ) {
   size = 1 + Int(nodes) % 50
-  var rng = random.new(seed), network = Network(size), whole = Table.new(size, size)
+  var rng = random.new(seed), steps = List<(Int, Int, Int)>(), rows = List.filled(size, List<Arc>())
   for _ in 0..arcs {
     (from, to) = (rng.below(size), rng.below(size))
     weight = -rng.below(if is_light { 1 << 29 } else { 100 })
-    network.connect(u32(from), u32(to), i32(weight))
-    whole.raise(from, to, weight)
+    rows[from].push(Arc { node: u32(to), weight: i32(weight) })
+    steps.push((from, to, weight))
   }
 
-  whole.close()
-  expect network.heaviest_loops(thrift.entries)
-    == List.filled_by(size, node => whole.get(node, node))
+  var network = Network(size)
+  for from, row in rows { network.connect(u32(from), row) }
+  whole = model.closure(size, steps)
+  diagonal = List.filled_by(size, node => i32(whole[node][node]))
+  expect network.heaviest_loops() == diagonal
+  expect network.heaviest_loops([]) == diagonal
+  expect network.heaviest_loops(limits.map(limit => Int(limit))) == diagonal
+}
+
+test "a ring is followed all the way round, however it crosses the bands" {
+  size = each(2, 64, 65, 137, 300)
+  stride = each(1, 67)
+  var ring = Network(size)
+  for i in 0..size {
+    ring.connect(u32(i), [Arc { node: u32((i + stride) % size), weight: -1 }])
+  }
+
+  expect ring.heaviest_loops().all(weight => weight == -size)
+  expect ring.heaviest_loops([]).all(weight => weight == -size)
 }
 
 expect Network(0).heaviest_loops().is_empty()

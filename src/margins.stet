@@ -1,6 +1,6 @@
 // Works out how much lateness each departure can absorb.
 import parallel
-import ./elimination { Network }
+import ./elimination { Arc, Network }
 import ./maxplus { Weight, joined, no_chain }
 import ./reach
 import ./steps { Steps }
@@ -21,7 +21,7 @@ pub data Margin {
 pub fn margins(timetable: Timetable, trial_late: Seconds) -> List<Margin> {
   steps = Steps(timetable)
   (loops, (nearest, reaches)) = parallel.both_complete(
-    () => heaviest_loops(steps),
+    () => heaviest_loops(timetable, steps),
     () => (nearest_departures(timetable, steps), reach.counts(timetable, steps, trial_late)),
   )
 
@@ -76,11 +76,38 @@ fn nearest_departures(timetable: Timetable, steps: Steps) -> List<Nearest> {
 }
 
 // The heaviest chain from each event to any later repeat of itself.
-fn heaviest_loops(steps: Steps) -> List<Weight> {
-  var network = Network(steps.events())
-  for event in 0..steps.events() {
-    for step in steps.leaving(event) { network.connect(u32(event), step.to, step.weight) }
+//
+// If a gap is the only one that leaves an event, and the only one that enters the next, the two are
+// on the same loops. So a whole run of such events is one node of the network.
+fn heaviest_loops(timetable: Timetable, steps: Steps) -> List<Weight> {
+  var entering = List.filled(steps.events(), u32(0))
+  for gap in timetable.gaps { entering[gap.to] += 1 }
+
+  no_run = u32.max_value()
+  var run_of = List.filled(steps.events(), no_run), runs = List<Run>()
+  for first in 0..steps.events() {
+    if run_of[first] != no_run { continue }
+    var run = Run { last: u32(first), weight: 0 }
+    run_of[first] = u32(runs.size)
+    while steps.leaving(run.last) is [step] and step.repeats == 0 and entering[step.to] == 1 {
+      run = Run { last: step.to, weight: joined(run.weight, step.weight) }
+      run_of[step.to] = u32(runs.size)
+    }
+
+    runs.push(run)
   }
 
-  network.heaviest_loops()
+  var network = Network(runs.size)
+  for node, run in runs {
+    network.connect(
+      u32(node),
+      steps.leaving(run.last)
+        .map(step => Arc { node: run_of[step.to], weight: joined(run.weight, step.weight) }),
+    )
+  }
+
+  loops = network.heaviest_loops()
+  run_of.map(node => loops[node])
 }
+
+data Run { last: u32, weight: Weight }

@@ -1,4 +1,3 @@
-import ./maxplus { Table }
 import ./model { Scale }
 import ./rejection
 
@@ -47,9 +46,8 @@ test "a departure absorbs what its margin says, and not a second more" (
 
 // The plain version closes the table of every two events, and reads each departure's row.
 fn plain_margins(timetable: Timetable, trial_late: Seconds) -> List<Margin> {
-  var heaviest = Table.new(timetable.events.size, timetable.events.size)
-  for gap in timetable.gaps { heaviest.raise(gap.from, gap.to, -timetable.slack(gap)) }
-  heaviest.close()
+  steps = timetable.gaps.map(gap => (Int(gap.from), Int(gap.to), -timetable.slack(gap)))
+  heaviest = model.closure(timetable.events.size, steps)
   departures = List
     .filled_by(timetable.events.size, event => Size(event))
     .filter(event => timetable.is_departure(event))
@@ -57,14 +55,14 @@ fn plain_margins(timetable: Timetable, trial_late: Seconds) -> List<Margin> {
 }
 
 fn plain_margin(
-  heaviest: Table,
+  heaviest: [List<Int>],
   departures: [Size],
   departure: Size,
   trial_late: Seconds,
 ) -> Margin {
   var found = Margin { departure: u32(departure) }
   for other in departures {
-    weight = Int(heaviest.get(departure, other))
+    weight = heaviest[departure][other]
     if weight == maxplus.no_chain { continue }
     slack = u32(-weight)
     if other == departure { found.loop_slack = slack }

@@ -103,3 +103,19 @@ pub fn longest_chains(timetable: Timetable, from: Int, repeats: Int) -> List<Int
 
   required[repeats]
 }
+
+// The heaviest chain of one step or more between every two nodes, by Floyd and Warshall's method.
+// Each step is its start, its end and its weight. A chain of -2^30 or lighter is given as -2^30.
+pub fn closure(size: Size, steps: [(Int, Int, Int)]) -> List<List<Int>> {
+  var chains = List.filled(size, List.filled(size, -(1 << 30)))
+  for (from, to, weight) in steps { chains[from][to] = max(chains[from][to], weight) }
+  for via in 0..size {
+    for from in 0..size {
+      for to in 0..size {
+        chains[from][to] = max(chains[from][to], chains[from][via] + chains[via][to])
+      }
+    }
+  }
+
+  chains
+}
