@@ -78,45 +78,74 @@ proof fn chain_costs_at_least(timetable: Timetable, bound: Loop, distance: [i128
   }
 }
 
+// All that the search needs of a gap, close together. `gap` is its position in the timetable's
+// list.
+data Leg { gap: u32, from: u32, to: u32, repeats: i32, slack: Size }
+
+spec fn stands_for(timetable: Timetable, leg: Leg, gap: Gap) -> Bool {
+  (leg.from, leg.to, leg.repeats) == (gap.from, gap.to, gap.repeats)
+    and gap.from < timetable.events.size
+    and gap.to < timetable.events.size
+    and leg.slack
+      == timetable.events[gap.to].time
+        - timetable.events[gap.from].time
+        + gap.repeats * timetable.period
+        - gap.minimum
+}
+
+spec fn covers_every_gap(timetable: Timetable, legs: [Leg]) -> Bool {
+  every gap in timetable.gaps {
+    any leg in legs { stands_for(timetable, leg, gap) }
+  }
+}
+
+// In this order, one pass follows a chain right through a repeat.
+fn legs_in_order(timetable: Timetable) -> List<Leg> {
+  tested claim covers_every_gap(timetable, result)
+
+  var order = List.filled_by(timetable.gaps.size, at => u32(at))
+  order.sort_by_int(at => timetable.gaps[at].from)
+  order.map(at => {
+    gap = timetable.gaps[at]
+    Leg { gap: at, from: gap.from, to: gap.to, repeats: gap.repeats, slack: timetable.slack(gap) }
+  })
+}
+
 // Returns none if the timetable has no loop.
 pub fn tightest(timetable: Timetable) -> Loop? {
   // No loop has less slack for each repeat than the result's totals say.
-  claim if result is some(found) { is_never_beaten(timetable, found) }
+  tested claim if result is some(found) { is_never_beaten(timetable, found) }
 
   // Every real loop spans a repeat, so it's tighter than this.
   unbounded = Loop { gaps: [], slack: 1, repeats: 0 }
-  var best = try tighter_loop(timetable, unbounded)
-  while tighter_loop(timetable, best) is some(tighter) { best = tighter }
+  legs = legs_in_order(timetable)
+  var best = try tighter_loop(timetable, legs, unbounded)
+  while tighter_loop(timetable, legs, best) is some(tighter) { best = tighter }
   best
 }
+
+// The gap that last lowered an event's distance, and where it starts, or else `nowhere` for both.
+data Approach { gap: u32, from: u32 }
+
+const nowhere = u32.max_value()
 
 // This is Bellman and Ford's search for a negative cycle. A gap's cost is its slack less what
 // `bound` has for as many repeats, so a loop costs less than nothing just when it's tighter than
 // `bound`.
-fn tighter_loop(timetable: Timetable, bound: Loop) -> Loop? {
-  claim if result is none { is_never_beaten(timetable, bound) }
+fn tighter_loop(timetable: Timetable, legs: [Leg], bound: Loop) -> Loop? {
+  proved require covers_every_gap(timetable, legs)
+  tested claim if result is none { is_never_beaten(timetable, bound) }
 
-  costs = timetable.gaps.map(
-    gap => i128(timetable.slack(gap)) * bound.repeats - i128(bound.slack) * gap.repeats
-  )
-
-  // In this order, one pass follows a chain right through a repeat.
-  order = List.filled_by(timetable.gaps.size, at => at).sorted_by(at => timetable.gaps[at].from)
   var distance = List.filled(timetable.events.size, i128(0))
-  var reached_by: List<Size?> = List.filled(timetable.events.size, none)
+  var reached_by = List.filled(timetable.events.size, Approach { gap: nowhere, from: nowhere })
   loop {
     var is_settled = true
-    for done, at in order {
-      invariant if is_settled {
-        every i in 0..done {
-          is_at_rest(timetable, bound, distance, timetable.gaps[order[i]])
-        }
-      }
-
-      gap = timetable.gaps[at]
-      if distance[gap.from] + costs[at] < distance[gap.to] {
-        distance[gap.to] = distance[gap.from] + costs[at]
-        reached_by[gap.to] = at
+    for leg in legs {
+      reached =
+        distance[leg.from] + (i128(leg.slack) * bound.repeats - i128(bound.slack) * leg.repeats)
+      if reached < distance[leg.to] {
+        distance[leg.to] = reached
+        reached_by[leg.to] = Approach { gap: leg.gap, from: leg.from }
         is_settled = false
       }
     }
@@ -140,17 +169,17 @@ fn tighter_loop(timetable: Timetable, bound: Loop) -> Loop? {
 
 // Walks back from each event along the gap that last lowered its distance. Any loop among those
 // gaps costs less than nothing.
-fn tightest_among(timetable: Timetable, reached_by: [Size?]) -> Loop? {
+fn tightest_among(timetable: Timetable, reached_by: [Approach]) -> Loop? {
   var best: Loop? = none
-  var walked_from: List<Size?> = List.filled(reached_by.size, none)
+  var walked_from = List.filled(reached_by.size, nowhere)
   for start in 0..reached_by.size {
-    var event = start
-    while walked_from[event] is none and reached_by[event] is some(at) {
-      walked_from[event] = start
-      event = timetable.gaps[at].from
+    var event = u32(start)
+    while event != nowhere and walked_from[event] == nowhere {
+      walked_from[event] = u32(start)
+      event = reached_by[event].from
     }
 
-    if walked_from[event] != start { continue }
+    if event == nowhere or walked_from[event] != start { continue }
     found = loop_through(timetable, reached_by, event)
     if best is some(known) and not found.is_tighter_than(known) { continue }
     best = found
@@ -159,12 +188,11 @@ fn tightest_among(timetable: Timetable, reached_by: [Size?]) -> Loop? {
   best
 }
 
-fn loop_through(timetable: Timetable, reached_by: [Size?], start: Size) -> Loop {
+fn loop_through(timetable: Timetable, reached_by: [Approach], start: Size) -> Loop {
   var gaps = List<Size>(), event: Size = start
   while gaps.is_empty() or event != start {
-    at = reached_by[event] else panic("the walk has already been round this loop")
-    gaps.push(at)
-    event = timetable.gaps[at].from
+    gaps.push(reached_by[event].gap)
+    event = reached_by[event].from
   }
 
   gaps.reverse()
