@@ -3,7 +3,7 @@ import parallel
 import ./forecast { Forecast }
 import ./maxplus { lanes }
 import ./times { Seconds }
-import ./timetable { Timetable }
+import ./timetable { Narrow, Timetable }
 
 // Taking `shortened_by` off this gap's minimum would take `saves` off departures' total lateness.
 pub data Saving { gap: Size, shortened_by: Seconds, saves: Size = 0 }
@@ -94,13 +94,13 @@ simd fn replay(
 ) -> List<Saving> {
   require trials.size <= lanes and ring_size.is_power_of_two()
 
-  var gaps = [i32(-1); lanes], extra = [i32(0); lanes]
+  var gaps = [i32(-1); lanes], extra: [Narrow; lanes] = [0; lanes]
   for k, trial in trials {
     (gaps[k], extra[k]) = (i32(trial.gap), i32(trial.shortened_by))
   }
 
   // Only the delays that are within a link's reach are held, in a ring that can stay in the cache.
-  var ring = List.filled(ring_size, [i32(0); lanes])
+  var ring: List<[Narrow; lanes]> = List.filled(ring_size, [0; lanes])
   for origin in forecast.origins {
     ring[origin.delay] = [max(ring[origin.delay][0], i32(origin.late)); lanes]
   }
@@ -109,12 +109,13 @@ simd fn replay(
   for at, delay in forecast.delays {
     var late = replace(edit ring[at & (ring_size - 1)], [0; lanes])
     if timetable.is_departure(delay.event) {
-      was_late = Int(delay.late)
-      for k in 0..lanes { saves[k] += was_late - late[k] }
+      var less = [i32(0); lanes]
+      for k in 0..lanes { less[k] = delay.late - late[k] }
+      for k in 0..lanes { saves[k] += less[k] }
     }
 
     while forecast.links.get(next_link) is some(link) and link.from == at {
-      (gap, slack) = (i32(link.gap), i32(link.slack))
+      (gap, slack) = (i32(link.gap), link.slack)
       var after = ring[link.to & (ring_size - 1)]
       for k in 0..lanes {
         after[k] = max(after[k], late[k] - slack - if gaps[k] == gap { extra[k] } else { 0 })

@@ -5,18 +5,12 @@
 // it, so the chains between the other nodes keep their weights. Among the few that are left, vector
 // products find each arc's heaviest way back, from its end to its start. Then the others are put
 // back, last first, and their arcs learn the same.
-import parallel
-import ./maxplus { Lanes, Weight, lanes, no_chain, no_chains }
+import ./closure { Arc, Rows }
+import ./maxplus { Weight, no_chain }
 
 // The nodes with the fewest pairs of arcs are taken out first, since they add the fewest new ones.
 // Beyond the last of these limits, the new arcs would slow the products more than the node does.
 const pair_limits = [1, 2, 4, 6, 9, 12, 16, 20]
-
-// The bands of the closure are divided among this many jobs.
-const jobs = 16
-
-// `node` is the one at the arc's other end.
-pub data Arc { node: u32, weight: Weight }
 
 data Node {
   // These lead to different nodes, which are all still in for as long as this one is.
@@ -109,48 +103,6 @@ fn Network.close(edit self, core: [u32]) {
       way_back = ways_back[rows.starts[at] + offset]
       @loops[node] = max(@loops[node], arc.weight + way_back)
       arc.weight = way_back
-    }
-  }
-}
-
-// The arcs that leave node n are `arcs[starts[n]..starts[n + 1]]`.
-data Rows { starts: List<Size>, arcs: List<Arc> }
-
-// For each arc, the heaviest chain from its end to its start.
-fn Rows.ways_back(self) -> List<Weight> {
-  size = @starts.size - 1
-  job_size = (size / jobs + 1).round_up(lanes)
-  parts = parallel.filled_by(size.ceil_div(job_size), job => {
-    var found = List<Weight>(), band = List.filled(size, no_chains)
-    for node in job * job_size..min((job + 1) * job_size, size) {
-      if node % lanes == 0 { @find_chains_to(node, edit band) }
-      for arc in @arcs[@starts[node]..@starts[node + 1]] {
-        found.push(band[arc.node][node % lanes])
-      }
-    }
-
-    found
-  })
-
-  parts.flatten()
-}
-
-// Fills `band` with the closure's columns from `first` on, one in each lane, by multiplying it by
-// the arcs until nothing changes.
-simd fn Rows.find_chains_to(self, first: Size, edit band: [Lanes]) {
-  band.fill(no_chains)
-  for lane in 0..min(lanes, band.size - first) { band[first + lane][lane] = 0 }
-  var is_rising = true
-  while is_rising {
-    is_rising = false
-    for node in reverse 0..band.size {
-      var best = band[node]
-      for arc in @arcs[@starts[node]..@starts[node + 1]] {
-        best = maxplus.raised(best, band[arc.node], arc.weight)
-      }
-
-      is_rising |= maxplus.is_any_heavier(best, band[node])
-      band[node] = best
     }
   }
 }

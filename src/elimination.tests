@@ -1,19 +1,19 @@
 import random
 import ./model
 
-// Light arcs make some chains too light to count.
+// Light arcs make some chains too light for a short lane, or to count at all.
 test "the loops equal the diagonal of the whole closure" (
   nodes: u8,
   arcs: u8,
   limits: List<u8>,
-  is_light: Bool,
+  scale: u8,
   seed: u64,
 ) {
   size = 1 + Int(nodes) % 50
   var rng = random.new(seed), steps = List<(Int, Int, Int)>(), rows = List.filled(size, List<Arc>())
   for _ in 0..arcs {
     (from, to) = (rng.below(size), rng.below(size))
-    weight = -rng.below(if is_light { 1 << 29 } else { 100 })
+    weight = -rng.below([100, 8000, 1 << 29][Int(scale) % 3])
     rows[from].push(Arc { node: u32(to), weight: i32(weight) })
     steps.push((from, to, weight))
   }

@@ -2,7 +2,7 @@
 import ./agenda { Agenda }
 import ./steps { Steps }
 import ./times { Seconds, max_seconds }
-import ./timetable { Timetable }
+import ./timetable { Narrow, Timetable }
 
 pub data Incident { event: Size, late: Seconds }
 
@@ -33,7 +33,7 @@ pub fn Delay.predicted(self, timetable: Timetable) -> Size {
 }
 
 // A gap with too little slack to absorb a delay. `from` and `to` are positions among the delays.
-pub data Link { from: u32, to: u32, gap: u32, slack: i32 }
+pub data Link { from: u32, to: u32, gap: u32, slack: Narrow }
 
 // An incident, by its position among the delays.
 pub data Origin { delay: Size, late: Seconds }

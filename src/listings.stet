@@ -37,6 +37,7 @@ fn sorted_delays<E>(timetable: Timetable, all: [Delay], print: nonblocking fn([u
   ]))
   pages.of_lines(all.size, (at, edit out) => {
     delay = all[at]
+    prefetch_ahead(timetable, all, at)
     add_clock(edit out, delay.scheduled(timetable), scheduled + gutter)
     add_clock(edit out, delay.predicted(timetable), predicted)
     add_length(edit out, Size(delay.late), gutter + late)
@@ -51,6 +52,17 @@ fn sorted_delays<E>(timetable: Timetable, all: [Delay], print: nonblocking fn([u
 
     out.push('\n')
   }, print)
+}
+
+// Names and reasons are scattered through the file's text, so most of a line's time would otherwise
+// be spent waiting for memory.
+inline fn prefetch_ahead(timetable: Timetable, all: [Delay], at: Size) {
+  if all.get(at + 12)?.cause() is some(gap) { timetable.gaps.prefetch(gap) }
+  soon = all.get(at + 6) else return
+  timetable.text.bytes.prefetch(timetable.events[soon.event].name.start)
+  if soon.cause() is some(gap) {
+    timetable.text.bytes.prefetch(timetable.gaps[gap].reason.start)
+  }
 }
 
 fn heading(titles: [Text]) -> Text { titles.join(" ".repeat(gutter)) + "\n" }

@@ -1,6 +1,7 @@
 // Works out how much lateness each departure can absorb.
 import parallel
-import ./elimination { Arc, Network }
+import ./closure { Arc }
+import ./elimination { Network }
 import ./maxplus { Weight, joined, no_chain }
 import ./reach
 import ./steps { Steps }

@@ -13,7 +13,7 @@ pub type Kind = departure | arrival
 pub data Span { start: Size = 0, end: Size = 0 }
 
 // Seconds or Repeats, in half the space.
-type Narrow = i32 where 0 <= it <= times.max_seconds
+pub type Narrow = i32 where 0 <= it <= times.max_seconds
 
 // `time` is when the event is scheduled in the first repeat.
 pub data Event { name: Span = Span {}, kind: Kind, time: Narrow }
