@@ -27,7 +27,7 @@ pub fn Delay.scheduled(self, timetable: Timetable) -> Size { timetable.scheduled
 
 pub fn Delay.predicted(self, timetable: Timetable) -> Size {
   // No tram leaves before its scheduled time.
-  tested claim result > @scheduled(timetable)
+  claim result > @scheduled(timetable)
 
   @scheduled(timetable) + @late
 }

@@ -101,7 +101,7 @@ spec fn covers_every_gap(timetable: Timetable, legs: [Leg]) -> Bool {
 
 // In this order, one pass follows a chain right through a repeat.
 fn legs_in_order(timetable: Timetable) -> List<Leg> {
-  tested claim covers_every_gap(timetable, result)
+  claim covers_every_gap(timetable, result)
 
   var order = List.filled_by(timetable.gaps.size, at => u32(at))
   order.sort_by_int(at => timetable.gaps[at].from)
@@ -114,7 +114,7 @@ fn legs_in_order(timetable: Timetable) -> List<Leg> {
 // Returns none if the timetable has no loop.
 pub fn tightest(timetable: Timetable) -> Loop? {
   // No loop has less slack for each repeat than the result's totals say.
-  tested claim if result is some(found) { is_never_beaten(timetable, found) }
+  claim if result is some(found) { is_never_beaten(timetable, found) }
 
   // Every real loop spans a repeat, so it's tighter than this.
   unbounded = Loop { gaps: [], slack: 1, repeats: 0 }
@@ -134,13 +134,21 @@ const nowhere = u32.max_value()
 // `bound`.
 fn tighter_loop(timetable: Timetable, legs: [Leg], bound: Loop) -> Loop? {
   proved require covers_every_gap(timetable, legs)
-  tested claim if result is none { is_never_beaten(timetable, bound) }
+  claim if result is none { is_never_beaten(timetable, bound) }
 
   var distance = List.filled(timetable.events.size, i128(0))
   var reached_by = List.filled(timetable.events.size, Approach { gap: nowhere, from: nowhere })
   loop {
     var is_settled = true
-    for leg in legs {
+    for done, leg in legs {
+      invariant if is_settled {
+        every i in 0..done {
+          every gap: Gap {
+            if stands_for(timetable, legs[i], gap) { is_at_rest(timetable, bound, distance, gap) }
+          }
+        }
+      }
+
       reached =
         distance[leg.from] + (i128(leg.slack) * bound.repeats - i128(bound.slack) * leg.repeats)
       if reached < distance[leg.to] {

@@ -69,10 +69,8 @@ spec fn is_broken(draft: Draft, gap: Gap) -> Bool {
 
 pub fn Timetable.new(take draft: Draft) -> Timetable {
   // A timetable is rejected for its gaps just when it breaks one, and then all of those are given.
-  tested claim (fails BrokenGaps) == draft.gaps.any(gap => is_broken(draft, gap))
-  tested claim if fails BrokenGaps { gaps, .. } {
-    gaps == draft.gaps.filter(gap => is_broken(draft, gap))
-  }
+  claim (fails BrokenGaps) == draft.gaps.any(gap => is_broken(draft, gap))
+  claim if fails BrokenGaps { gaps, .. } { gaps == draft.gaps.filter(gap => is_broken(draft, gap)) }
 
   broken = draft.gaps.filter(gap => scheduled_gap(draft.period, draft.events, gap) < gap.minimum)
   if not broken.is_empty() { fail BrokenGaps { gaps: broken, draft } }
