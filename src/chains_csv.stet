@@ -119,8 +119,6 @@ simd fn write_cells(
   hint.no_inline()
   var size: Size = 0
   for j in 0..block_columns {
-    invariant size <= j * max_cell_size
-
     entry = block[j][row]
     out.store_le64(size, words[entry])
     size += sizes[entry]

@@ -67,15 +67,9 @@ proof fn chain_costs_at_least(timetable: Timetable, bound: Loop, distance: [i128
   final = gaps[gaps.size - 1]
   before = gaps[..gaps.size - 1]
   prove is_at_rest(timetable, bound, distance, final)
-  prove spanned(gaps) == spanned(before) + final.repeats
   prove spare(timetable, gaps)
     == spare(timetable, before) + final.repeats * timetable.period - final.minimum
-  if gaps.size > 1 {
-    chain_costs_at_least(timetable, bound, distance, before)
-    prove spare(timetable, gaps) * bound.repeats
-      == spare(timetable, before) * bound.repeats
-        + (final.repeats * timetable.period - final.minimum) * bound.repeats
-  }
+  if gaps.size > 1 { chain_costs_at_least(timetable, bound, distance, before) }
 }
 
 // All that the search needs of a gap, close together. `gap` is its position in the timetable's
@@ -159,6 +153,7 @@ fn tighter_loop(timetable: Timetable, legs: [Leg], bound: Loop) -> Loop? {
     }
 
     if is_settled {
+      // Every gap has a leg, and no leg lowered a distance.
       prove every gap in timetable.gaps { is_at_rest(timetable, bound, distance, gap) }
       prove every gaps: [Gap] {
         if is_loop(timetable, gaps) {
