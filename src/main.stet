@@ -100,7 +100,9 @@ fn with_output(fill: fn() fails PrintFailed) {
 // Unlike the function that `with_stdout` offers, this can be called while other threads work.
 fn print(bytes: [u8]) {
   Stdout.write(bytes)
-  if Stdout.flush() is :failed(_) { fail PrintFailed {} }
+
+  // `busy` only means that the reader is slow.
+  if Stdout.flush() is :failed(reason) and reason is not :busy { fail PrintFailed {} }
 }
 
 fn check(timetable: Timetable) { with_output(() => print(render.summary(timetable))) }

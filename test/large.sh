@@ -54,6 +54,29 @@ set -- $(awk '/^[0-9]+:/ && ++row == 600 {
 [ "$(event_by_event "$1" "$2" | awk '$1 % 3' | wc -l)" -eq 1 ]
 event_by_event "$1" $(($2 + 1)) | grep -q "^$3 "
 
+# Its loop, and what it reaches, are those that the least slack to each event gives.
+awk -v origin="$1" '
+  $1 == "repeat" { period = $2 + 0 }
+  $1 == "depart" || $1 == "arrive" { split($3, part, ":"); time[$2] = part[2] * 60 + part[3] }
+  $1 == "gap" { from[++gaps] = $2; to[gaps] = $3; slack[gaps] = time[$3] - time[$2] + $5 * period - $4 }
+  END {
+    do {
+      moved = 0
+      for (g = 1; g <= gaps; g++) if (from[g] == origin || from[g] in least) {
+        total = (from[g] == origin ? 0 : least[from[g]]) + slack[g]
+        if (!(to[g] in least) || total < least[to[g]]) { least[to[g]] = total; moved = 1 }
+      }
+    } while (moved)
+    for (e in least) if (e % 3 && least[e] < 300) reaches++
+    loop = least[origin]
+    print (loop >= 60 ? int(loop / 60) "m" : "") (loop % 60 ? loop % 60 "s" : ""), reaches + 0
+  }' timetable > expected
+awk -v origin="$1" '/^[0-9]+:/ && $2 == origin { print $5, $6 }' out | cmp expected -
+
+# A reader that's slow to start loses nothing.
+"$PROGRAM" chains timetable > out
+"$PROGRAM" chains timetable | { sleep 1; cmp out -; }
+
 # Event 0 is at 0:00, so if it's a day late, each event that it reaches waits a day and a chain.
 "$PROGRAM" chains timetable --repeats 24 > out
 [ "$(wc -l < out)" -eq 2001 ]
