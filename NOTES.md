@@ -4,6 +4,7 @@
 - **What does "absorb" mean?** We take it to be the most that a departure can be late without making any other departure late, or itself in a later repeat. A late arrival alone doesn't count.
 - **Which loop is "tightest"?** We take the one with the least slack for each repeat that it spans, since that one sheds lateness slowest and sets the shortest workable period. The loop with the least slack in total may be another.
 - **May two events wait for each other, with gaps of zero?** That breaks no gap, but neither event could go first, so we reject it and name the events.
+- **Do the tables that "SIMD multiplies" have to be dense?** We take it that they don't. `chains` and `report` multiply bands of a table, in vector lanes, by the sparse table of gaps. A forecast is a single row, so `delay` uses lanes only to try more slack in many gaps at once.
 
 ## Rules that must always hold
 1. A predicted delay is the same, to the second, as I'd get by working through the events one by one.

@@ -43,7 +43,17 @@ The exit code is 1 for a rejected timetable, 2 for a wrong argument or a file th
 
 ## Size
 
-Time grows with the cube of the number of events in one repeat, and memory with the square. On four cores, a report takes about 0.1 s for 2,000 events, 6 s and 250 MB for 8,000, and 40 s and 1 GB for 16,000. `chains` needs about four times the memory. `delay` also grows with the number of late events, and takes about 20 s for a million.
+These are for a made-up network on four cores, with the output saved in a file. Most of the time of `chains` goes on writing that file, which is 387 MB for 24 routes.
+
+| Command | 24 routes (8,064 events) | Enlarged |
+|-|-|-|
+| `report` | 17 ms, 6 MB | 4 s, 113 MB for 768 routes |
+| `delay`, three incidents of 5 to 30 minutes | 14 ms, 7 MB | 0.4 s, 82 MB for 768 routes |
+| `chains --repeats 4` | 180 ms, 12 MB | 5 s, 38 MB for 96 routes |
+
+To time a build, run `python3 bench/times.py 24 "" tmp/trams`.
+
+The products are with a sparse table, which has an entry for each gap, so memory grows with the number of events and gaps, and for `delay` with the number of late events too. The time of `report` and `chains` grows with events times gaps. `report` is slower if its tightest chains wind through thousands of repeats: a timetable of 3,000 events that was built to do that takes up to 4 s.
 
 ## What's proved, and what's only tested
 
@@ -52,6 +62,6 @@ Proved:
 - A predicted time is never before the scheduled time that's listed beside it.
 - No loop has less slack for each repeat than the figures found for the tightest loop. That the gaps listed form a loop with those figures is only tested.
 
-Checked on every run of `delay`: the lateness that the matrix products predict equals an event-by-event calculation. If it didn't, the program would stop and print no forecast.
+Checked on every run of `delay`: the lateness that the matrix products predict equals an event-by-event calculation. If it didn't, the program would stop and print no forecast. Both read the same table of gaps, and building that is only tested.
 
-Only tested, against separate plain calculations on generated timetables: the vector code, the forecasts, what each departure absorbs, the savings from more slack, and the table of chains. Reading the file and wording the output are tested by examples.
+Only tested, against separate plain calculations on generated timetables: the vector code, the forecasts, each departure's figures in the report, the savings from more slack, the table of chains, and the layout of the long tables. Splitting lines and reading times are compared with plain versions too. The rest of reading the file and wording the output is tested by examples.
