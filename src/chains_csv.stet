@@ -1,5 +1,4 @@
 // Writes the table of longest chains as CSV.
-import hint
 import ./chains { Band, Longest }
 import ./maxplus { lanes }
 import ./pages
@@ -106,7 +105,7 @@ simd fn Page.fill(
 }
 
 // The hot loop. Each cell is stored as a whole word, and the next one overwrites what's spare. The
-// count is fixed so that the loop is unrolled, and inlining it would run out of registers.
+// count is fixed so that the loop is unrolled.
 simd fn write_cells(
   edit out: [u8],
   block: Block,
@@ -116,7 +115,6 @@ simd fn write_cells(
 ) -> Size {
   require row < lanes, sizes.size == words.size, out.size >= block_columns * max_cell_size
 
-  hint.no_inline()
   var size: Size = 0
   for j in 0..block_columns {
     entry = block[j][row]
