@@ -139,6 +139,30 @@ test "--slack can't shorten a gap by more than its minimum" with scenarios {
   })
 }
 
+test "the ten best gaps are listed, when twelve would help" with scenarios {
+  var input = "repeat 1h\ndepart s0 9:00"
+  for stop in 1..=12 {
+    input.add("\ndepart s{stop} 9:{stop.zero_pad(2)}\ngap s{stop - 1} s{stop} 1m \"run\"")
+  }
+
+  with_tool(() => {
+    expect run_command("delay - s0=5m", input: input).stdout.ends_with("""
+      Saves  Shorter by  Gap
+        12m          1m  s0 -> s1 (run)
+        11m          1m  s1 -> s2 (run)
+        10m          1m  s2 -> s3 (run)
+         9m          1m  s3 -> s4 (run)
+         8m          1m  s4 -> s5 (run)
+         7m          1m  s5 -> s6 (run)
+         6m          1m  s6 -> s7 (run)
+         5m          1m  s7 -> s8 (run)
+         4m          1m  s8 -> s9 (run)
+         3m          1m  s9 -> s10 (run)
+
+      """)
+  })
+}
+
 test "the report lists the most fragile departures first, and the tightest loop" with scenarios {
   with_tool(() => {
     expect run_command("report malvern") == printed("""
