@@ -2,7 +2,7 @@ import ./model { Scale }
 import ./timetable { Draft, Event, Gap }
 
 fn predicted_times(timetable: Timetable, forecast: Forecast, last_repeat: Size) -> List<List<Int>> {
-  var predicted = model.event_by_event(timetable, [], last_repeat)
+  var predicted = model.event_by_event(model.as_draft(timetable), [], last_repeat)
   for delay in forecast.delays {
     expect delay.scheduled(timetable) == predicted[delay.repeat][delay.event]
     predicted[delay.repeat][delay.event] = delay.predicted(timetable)
@@ -23,7 +23,7 @@ test "a forecast equals the event-by-event calculation" (
   var held: List<(Int, Int)> = [(Int(first.0) % scale.events, Int(first.1))]
   for (event, late) in others.first_items(3) { held.push((Int(event) % scale.events, Int(late))) }
   forecast = Forecast(timetable, held.map(((event, late)) => Incident { event, late }), last_repeat)
-  actual = model.event_by_event(timetable, held, last_repeat)
+  actual = model.event_by_event(model.as_draft(timetable), held, last_repeat)
   expect predicted_times(timetable, forecast, last_repeat) == actual
 
   // No made-up gap spans more than 6 repeats.

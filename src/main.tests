@@ -1,5 +1,7 @@
 // These tests run the real main on a simulated machine.
 import server/scenarios { CommandResult, run_command, start_command, write_file }
+import ./model { Scale }
+import ./timetable { Draft }
 
 const malvern: [u8] = embed "../examples/malvern.trams"
 
@@ -102,6 +104,44 @@ test "a delay spreads through a vehicle, track and a crew" with scenarios {
         30s          1m  5-malvern-in -> 5-malvern (turn the tram)
         30s          1m  5-uni -> 72-uni (shared terminus)
       """)
+  })
+}
+
+// Each late event's scheduled time, predicted time and name, worked out on the draft as it's
+// written.
+fn plain_forecast(draft: Draft, held: [(Int, Int)], last_repeat: Int) -> List<Text> {
+  var lines = List<Text>()
+  for repeat, actual in model.event_by_event(draft, held, last_repeat) {
+    for at, event in draft.events {
+      scheduled = event.time + repeat * draft.period
+      if actual[at] == scheduled { continue }
+      lines.push("{model.clock(scheduled)} {model.clock(actual[at])} {event.name.of(draft.text)}")
+    }
+  }
+
+  lines.sorted()
+}
+
+test "the printed forecast is that of the file as it was written" (
+  scale: Scale,
+  seed: u64,
+  incidents: [(u8, Seconds); 3],
+) with scenarios {
+  draft = model.any_draft(scale, seed)
+  held = incidents.map(((event, late)) => (Int(event) % scale.events, Int(late)))
+  typed = held.map(((event, late)) => "e{event}={late}s").join(" ")
+  with_tool(() => {
+    done = run_command(
+      "delay - {typed} --for {4 * draft.period - 1}s",
+      input: model.file_text(draft, seed),
+    )
+    expect done.exit_code == 0
+    listed = done.stdout.cut_text("\n\n").0.lines()[1..].map(line => {
+      words = line.words().list()
+      "{words[0]} {words[1]} {words[3]}"
+    })
+
+    expect listed.sorted() == plain_forecast(draft, held, 3)
   })
 }
 

@@ -13,7 +13,7 @@ pub table Scale | events: Size | gaps: Size {
 
 // Times are coarse and slack is often 0, so that ties and loops with no slack are common. Events
 // may be spread over more than one period.
-pub fn any_timetable(scale: Scale, seed: u64) -> Timetable {
+pub fn any_draft(scale: Scale, seed: u64) -> Draft {
   var rng = random.new(seed), events = List<Event>(), gaps = List<Gap>(), text = ""
   period = 60 * (1 + rng.below(10))
   for i in 0..scale.events {
@@ -41,28 +41,48 @@ pub fn any_timetable(scale: Scale, seed: u64) -> Timetable {
     })
   }
 
-  Timetable(Draft { period, events, gaps, text })
+  Draft { period, events, gaps, text }
+}
+
+pub fn any_timetable(scale: Scale, seed: u64) -> Timetable { Timetable(any_draft(scale, seed)) }
+
+pub fn clock(seconds: Int) -> Text {
+  (hours, rest) = (seconds / 3600, seconds % 3600)
+  "{hours.zero_pad(2)}:{(rest / 60).zero_pad(2)}:{(rest % 60).zero_pad(2)}"
+}
+
+// The draft as a scheduler might write it, with its lines in any order.
+pub fn file_text(draft: Draft, seed: u64) -> Text {
+  names = draft.events.map(event => event.name.of(draft.text))
+  var lines: List<Text> = ["repeat {draft.period}s"], rng = random.new(seed)
+  for at, event in draft.events {
+    keyword = if event.kind is :departure { "depart" } else { "arrive" }
+    lines.push("{keyword} {names[at]} {clock(event.time)}")
+  }
+
+  for gap in draft.gaps {
+    lines.push("gap {names[gap.from]} {names[gap.to]} {gap.minimum}s +{gap.repeats}")
+  }
+
+  rng.shuffle(edit lines)
+  lines.join("\n")
 }
 
 // Returns when each event happens, by repeat and then by event. `held` has events of the first
 // repeat, and how late each is. A gap from before the first repeat holds nobody up, as all was on
-// time then.
-pub fn event_by_event(
-  timetable: Timetable,
-  held: [(Int, Int)],
-  last_repeat: Int,
-) -> List<List<Int>> {
+// time then. The events may be in any order.
+pub fn event_by_event(draft: Draft, held: [(Int, Int)], last_repeat: Int) -> List<List<Int>> {
   var actual = List<List<Int>>()
   for repeat in 0..=last_repeat {
-    actual.push(timetable.events.map(event => event.time + repeat * timetable.period))
+    actual.push(draft.events.map(event => event.time + repeat * draft.period))
     for (event, late) in held {
-      actual[0][event] = max(actual[0][event], timetable.events[event].time + late)
+      actual[0][event] = max(actual[0][event], draft.events[event].time + late)
     }
 
     var has_moved = true
     while has_moved {
       has_moved = false
-      for gap in timetable.gaps {
+      for gap in draft.gaps {
         if gap.repeats > repeat { continue }
         ready = actual[repeat - gap.repeats][gap.from] + gap.minimum
         if ready > actual[repeat][gap.to] {
@@ -76,9 +96,13 @@ pub fn event_by_event(
   actual
 }
 
-// The same, as seconds late.
+pub fn as_draft(timetable: Timetable) -> Draft {
+  Draft { period: timetable.period, events: timetable.events, gaps: timetable.gaps }
+}
+
+// The event-by-event calculation, as seconds late.
 pub fn lateness(timetable: Timetable, held: [(Int, Int)], last_repeat: Int) -> List<List<Int>> {
-  var late = event_by_event(timetable, held, last_repeat)
+  var late = event_by_event(as_draft(timetable), held, last_repeat)
   for repeat in 0..late.size {
     for at, event in timetable.events { late[repeat][at] -= event.time + repeat * timetable.period }
   }

@@ -37,3 +37,21 @@ test "events that wait for each other are rejected" {
     ..,
   }
 }
+
+// All the events are at one time, and every gap is kept exactly.
+test "three events are accepted just when some order lets each go after all that it waits for" {
+  orders = [[0, 1, 2], [0, 2, 1], [1, 0, 2], [1, 2, 0], [2, 0, 1], [2, 1, 0]]
+  for chosen in 0..1 << 9 {
+    var gaps = List<Gap>()
+    for pair in 0..9 {
+      repeats = i32((chosen >> pair) & 1)
+      gaps.push(Gap { from: u32(pair / 3), to: u32(pair % 3), minimum: 600 * repeats, repeats })
+    }
+
+    if orders.any(turn => gaps.all(gap => gap.repeats > 0 or turn[gap.from] < turn[gap.to])) {
+      expect Timetable(draft_of([60, 60, 60], gaps)) succeeds
+    } else {
+      expect Timetable(draft_of([60, 60, 60], gaps)) fails Deadlock { .. }
+    }
+  }
+}
