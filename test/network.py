@@ -1,0 +1,161 @@
+#!/usr/bin/env python3
+"""Tries each rule in NOTES.md on the built program, $PROGRAM, with a whole network.
+
+The expected answers come from the file as it's written, so they'd show an event or a gap that the
+program lost while it read or reordered them.
+"""
+import heapq
+import os
+import re
+import subprocess
+import sys
+from collections import defaultdict
+from dataclasses import dataclass
+
+PERIOD = 3600
+INCIDENTS = [("r1-out-1-p1", 900), ("r7-in-3-p10", 600), ("r15-out-5-p4", 300), ("r1-out-1-p1", 60)]
+
+
+@dataclass
+class Gap:
+    first: str
+    second: str
+    minimum: int
+    repeats: int
+    reason: str
+
+
+def seconds(text):
+    if ":" in text:
+        return sum(int(part) * unit for part, unit in zip(text.split(":"), (3600, 60, 1)))
+    units = {"h": 3600, "m": 60, "s": 1}
+    return sum(int(count) * units[unit] for count, unit in re.findall(r"(\d+)(\D)", text))
+
+
+class Network:
+    def __init__(self, routes):
+        generator = os.path.join(os.path.dirname(__file__), "..", "bench", "network.py")
+        self.text = subprocess.check_output([sys.executable, generator, str(routes)], text=True)
+        events = re.findall(r"^(depart|arrive) (\S+) (\S+)$", self.text, re.M)
+        self.time = {name: seconds(clock) for _, name, clock in events}
+        self.departures = {name for kind, name, _ in events if kind == "depart"}
+        gaps = re.findall(r'^gap (\S+) (\S+) (\d+)s( \+\d+)? "(.*)"$', self.text, re.M)
+        self.gaps = [Gap(a, b, int(least), int(later or 0), why) for a, b, least, later, why in gaps]
+        self.leaving = defaultdict(list)
+        for gap in self.gaps:
+            self.leaving[gap.first].append(gap)
+
+    def run(self, command, *args):
+        """Returns the lines of each paragraph that's printed."""
+        done = run(self.text, command, *args)
+        assert (done.returncode, done.stderr) == (0, ""), done.stderr
+        return [part.splitlines() for part in done.stdout.split("\n\n")]
+
+    def slack(self, gap):
+        return self.time[gap.second] + gap.repeats * PERIOD - self.time[gap.first] - gap.minimum
+
+    def gap_in(self, line):
+        first, second, reason = re.search(r"(\S+) -> (\S+) \((.*)\)$", line).groups()
+        [gap] = [gap for gap in self.leaving[first] if (gap.second, gap.reason) == (second, reason)]
+        return gap
+
+    def lateness(self, incidents, last_repeat):
+        """Pushes back one event at a time, until no gap is broken."""
+        late = {}
+        due = sorted((self.time[event], -by, event, 0) for event, by in incidents)
+        while due:
+            scheduled, early, event, repeat = heapq.heappop(due)
+            if repeat > last_repeat or -early <= late.get((event, repeat), 0):
+                continue
+            late[event, repeat] = -early
+            for gap in self.leaving[event]:
+                later = repeat + gap.repeats
+                planned = self.time[gap.second] + later * PERIOD
+                ready = scheduled - early + gap.minimum
+                heapq.heappush(due, (planned, planned - ready, gap.second, later))
+        return late
+
+
+def run(text, command, *args):
+    words = [os.environ["PROGRAM"], command, "-", *args]
+    return subprocess.run(words, input=text, capture_output=True, text=True)
+
+
+def check_nothing_is_lost(network):
+    counts = f"{len(network.time):,} events and {len(network.gaps):,} gaps"
+    assert network.run("check") == [[f"{counts}, every 1h. No gap is broken."]]
+
+    done = run(re.sub(r" \d+s ", " 9h ", network.text), "check")
+    named = re.findall(r": (\S+) at \S+ has to be at least 9h after (\S+) at", done.stderr)
+    assert done.returncode == 1 and named == [(gap.second, gap.first) for gap in network.gaps]
+
+
+def check_delay(network):
+    def total():
+        late = network.lateness(INCIDENTS, 3)
+        return sum(by for (event, _), by in late.items() if event in network.departures)
+
+    typed = [f"{event}={by}s" for event, by in INCIDENTS]
+    delays, summary, savings = network.run("delay", *typed, "--for", "3h")
+    listed = [(*map(seconds, words[:3]), words[3]) for words in map(str.split, delays[1:])]
+    expected = []
+    for (event, repeat), by in network.lateness(INCIDENTS, 3).items():
+        scheduled = network.time[event] + repeat * PERIOD
+        expected.append((scheduled, scheduled + by, by, event))
+    assert len(expected) > 1000 and sorted(listed) == sorted(expected)
+
+    before = total()
+    assert seconds(summary[0].split()[-3]) == before
+    assert len(savings[2:]) == 10
+    for line in savings[2:]:
+        saves, shorter_by = map(seconds, line.split()[:2])
+        gap = network.gap_in(line)
+        gap.minimum -= shorter_by
+        assert before - total() == saves, line
+        gap.minimum += shorter_by
+
+
+def check_margins(network, lines):
+    def held_up(departure, by):
+        late = network.lateness([(departure, by)], 24)
+        del late[departure, 0]
+        return {event for event, _ in late} & network.departures
+
+    rows = [line.split() for line in lines]
+    assert sorted(row[1] for row in rows) == sorted(network.departures)
+    for _, departure, absorbs, holds_up, *_ in rows:
+        assert absorbs == "0s" or not held_up(departure, seconds(absorbs)), departure
+        assert holds_up in held_up(departure, seconds(absorbs) + 1), departure
+
+
+def check_loop(network, lines):
+    loop = [network.gap_in(line) for line in lines]
+    assert [gap.second for gap in loop] == [gap.first for gap in loop[1:] + loop[:1]]
+    for line, gap in zip(lines, loop):
+        assert list(map(seconds, line.split()[:2])) == [gap.minimum, network.slack(gap)]
+
+    # A tighter loop would cost less than nothing, and so lower these distances for ever.
+    slack, repeats = sum(map(network.slack, loop)), sum(gap.repeats for gap in loop)
+    gaps = sorted(network.gaps, key=lambda gap: network.time[gap.first])
+    costs = [network.slack(gap) * repeats - slack * gap.repeats for gap in gaps]
+    distance = dict.fromkeys(network.time, 0)
+    for _ in network.time:
+        before = dict(distance)
+        for gap, cost in zip(gaps, costs):
+            distance[gap.second] = min(distance[gap.second], distance[gap.first] + cost)
+        if distance == before:
+            return
+    raise AssertionError("there's a tighter loop")
+
+
+whole = Network(24)
+check_nothing_is_lost(whole)
+check_delay(whole)
+_, margins, tightest, _ = whole.run("report")
+check_margins(whole, margins[2:])
+check_loop(whole, tightest[2:])
+
+# This has more events than 16 bits could number.
+enlarged = Network(200)
+check_nothing_is_lost(enlarged)
+check_delay(enlarged)
