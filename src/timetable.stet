@@ -67,11 +67,37 @@ spec fn is_broken(draft: Draft, gap: Gap) -> Bool {
   first.time + gap.minimum > second.time + gap.repeats * draft.period
 }
 
+// The draft's event `e` is the timetable's `place[e]`, and nothing else differs.
+spec fn is_reordering(draft: Draft, timetable: Timetable, place: [u32]) -> Bool {
+  timetable.period == draft.period
+    and timetable.text == draft.text
+    and timetable.events.size == draft.events.size
+    and is_each_once(place, draft.events.size)
+    and (every e in 0..place.size { timetable.events[place[e]] == draft.events[e] })
+    and timetable.gaps.size == draft.gaps.size
+    and every at, gap in draft.gaps {
+      timetable.gaps[at] == Gap { ..gap, from: place[gap.from], to: place[gap.to] }
+    }
+}
+
+// Whether these are the numbers below `count`, in some order.
+spec fn is_each_once(numbers: [u32], count: Int) -> Bool {
+  numbers.size == count
+    and (every number in numbers { number < count })
+    and numbers.all_distinct(number => number)
+}
+
 pub fn Timetable.new(take draft: Draft) -> Timetable {
   // A timetable is rejected for its gaps just when it breaks one, and then all of those are given.
   claim (fails BrokenGaps) == draft.gaps.any(gap => is_broken(draft, gap))
   claim if fails BrokenGaps { gaps, .. } { gaps == draft.gaps.filter(gap => is_broken(draft, gap)) }
 
+  // One that's accepted has just the events and gaps that were written.
+  claim if succeeds {
+    any place: [u32] { is_reordering(draft, result, place) }
+  }
+
+  spec written = draft
   broken = draft.gaps.filter(gap => scheduled_gap(draft.period, draft.events, gap) < gap.minimum)
   if not broken.is_empty() { fail BrokenGaps { gaps: broken, draft } }
 
@@ -80,19 +106,39 @@ pub fn Timetable.new(take draft: Draft) -> Timetable {
   }
 
   var place = List.filled(order.size, u32(0)), gaps = take draft.gaps
-  for at, event in order { place[event] = u32(at) }
+  for at, event in order {
+    invariant every i in 0..at {
+      place[order[i]] < order.size and order[place[order[i]]] == order[i]
+    }
+
+    place[event] = u32(at)
+  }
+
+  prove every e in 0..place.size { place[e] < order.size and order[place[e]] == e }
+  prove is_each_once(place, written.events.size)
   for edit gap in gaps { (gap.from, gap.to) = (place[gap.from], place[gap.to]) }
-  Timetable {
+  timetable = Timetable {
     period: draft.period,
     events: order.map(event => draft.events[event]),
     gaps,
     text: take draft.text,
   }
+
+  prove is_reordering(written, timetable, place)
+  timetable
 }
 
 // No kept gap goes back in time, so a stable sort by time leaves each event after those it waits
 // for.
 fn running_order(draft: Draft) -> List<u32> {
+  claim if succeeds {
+    result.size == draft.events.size
+      and (every event in result { event < result.size })
+      and every event in 0..result.size {
+        any listed in result { listed == event }
+      }
+  }
+
   var waits_for = List<(Int, Int)>()
   waits_for.reserve_exact(draft.gaps.size)
   for gap in draft.gaps {
