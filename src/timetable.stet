@@ -156,6 +156,17 @@ pub fn Timetable.slack(self, gap: Gap) -> Size {
   scheduled_gap(@period, @events, gap) - gap.minimum
 }
 
+// The slack of the gap at this position, for claims.
+pub spec fn Timetable.slack_at(self, at: Int) -> Int {
+  opaque
+
+  require 0 <= at < @gaps.size
+  claim result >= 0
+
+  gap = @gaps[at]
+  (@events[gap.to].time + gap.repeats * @period) - (@events[gap.from].time + gap.minimum)
+}
+
 pub fn Timetable.scheduled(self, event: Size, repeat: Size) -> Size {
   @events[event].time + repeat * @period
 }
