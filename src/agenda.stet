@@ -4,22 +4,68 @@ import masks
 
 pub type Agenda { words: List<u64> }
 
-pub fn Agenda.new(events: Size) -> Agenda { Agenda { words: List.filled(events.ceil_div(64), 0) } }
+pub spec fn Agenda.has(self, event: Int) -> Bool {
+  opaque
 
-pub inline fn Agenda.add(edit self, event: Size) { @words[event / 64] |= u64(1) << (event % 64) }
+  0 <= event / 64 < @words.size and event >= 0 and has_bit(@words[event / 64], event % 64)
+}
+
+pub fn Agenda.new(events: Size) -> Agenda {
+  claim every event: Size { not result.has(event) }
+
+  Agenda { words: List.filled(events.ceil_div(64), 0) }
+}
+
+pub inline fn Agenda.add(edit self, event: Size) {
+  claim every other: Size { @has(other) == (other == event or (old self).has(other)) }
+
+  proof masked_bits(@words.get(event / 64) else 0, event % 64)
+  @words[event / 64] |= u64(1) << (event % 64)
+}
 
 // Removes and returns the first event from `start` on.
 pub inline fn Agenda.take_next(edit self, start: Size) -> Size? {
+  claim if result is some(event) { event >= start and (old self).has(event) }
+  claim every other: Size {
+    if other >= start and (old self).has(other) { result is some(event) and event <= other }
+  }
+
+  claim every other: Size { @has(other) == (result != other and (old self).has(other)) }
+
   var at = start / 64
   var due = (try @words.get(at)) & (u64.max_value() <<% (start % 64))
+  proof masked_bits(@words[at], start % 64)
   while due == 0 {
+    invariant start / 64 <= at < @words.size
+    invariant every k in 0..64 {
+      has_bit(due, k) == (has_bit(@words[at], k) and at * 64 + k >= start)
+    }
+
+    invariant every other in start..at * 64 { not @has(other) }
+
     at += 1
     due = try @words.get(at)
   }
 
   bit = masks.first_set_bit(due)
+  proof masked_bits(@words[at], bit)
   @words[at] ^= u64(1) << bit
   at * 64 + bit
+}
+
+proof fn masked_bits(word: u64, bit: Int) {
+  require 0 <= bit < 64
+  claim every k in 0..64 {
+    has_bit(word | (u64(1) <<% bit), k) == (has_bit(word, k) or k == bit)
+  }
+
+  claim every k in 0..64 {
+    has_bit(word ^ (u64(1) <<% bit), k) == (has_bit(word, k) != (k == bit))
+  }
+
+  claim every k in 0..64 {
+    has_bit(word & (u64.max_value() <<% bit), k) == (has_bit(word, k) and k >= bit)
+  }
 }
 
 test "events are taken once each, in order" {
