@@ -1,6 +1,9 @@
 // Predicts which events are late after some are held up in the first repeat.
+part proofs/forecast
+
 import ./agenda { Agenda }
-import ./steps { Steps }
+import ./day { Day, Hold }
+import ./steps { Step, Steps }
 import ./times { Seconds, max_seconds }
 import ./timetable { Narrow, Timetable }
 
@@ -48,11 +51,57 @@ pub type Forecast {
   pub readonly recovers: Bool,
 }
 
+pub spec fn day_with(timetable: Timetable, incidents: [Incident]) -> Day {
+  Day {
+    timetable,
+    holds: incidents.map(incident => Hold { event: incident.event, late: incident.late }),
+  }
+}
+
+pub spec fn is_before(repeat: Int, event: Int, other_repeat: Int, other_event: Int) -> Bool {
+  repeat < other_repeat or (repeat == other_repeat and event < other_event)
+}
+
+// Whether these are just the events that are late before this one, each once, in order, and with
+// the lateness that the event-by-event calculation gives it.
+pub spec fn are_all_delays(plain: Day, delays: [Delay], repeat: Int, event: Int) -> Bool {
+  (every delay in delays {
+    delay.late == plain.late(delay.event, delay.repeat)
+      and is_before(delay.repeat, delay.event, repeat, event)
+  })
+    and (every j in 0..delays.size {
+      every i in 0..j {
+        is_before(delays[i].repeat, delays[i].event, delays[j].repeat, delays[j].event)
+      }
+    })
+    and every r in 0..=repeat {
+      every e in 0..plain.timetable.events.size {
+        if plain.late(e, r) > 0 and is_before(r, e, repeat, event) {
+          any delay in delays { delay.event == e and delay.repeat == r }
+        }
+      }
+    }
+}
+
+spec fn is_on_time_after(plain: Day, last_repeat: Int) -> Bool {
+  every repeat: Int {
+    every event in 0..plain.timetable.events.size {
+      repeat <= last_repeat or plain.late(event, repeat) == 0
+    }
+  }
+}
+
 pub fn Forecast.new(timetable: Timetable, incidents: [Incident], last_repeat: Size) -> Forecast {
+  spec plain = day_with(timetable, incidents)
+
+  // A predicted delay is the same, to the second, as working through the events one by one gives.
+  claim are_all_delays(plain, result.delays, last_repeat + 1, 0)
+  claim result.recovers == is_on_time_after(plain, last_repeat)
+
   steps = Steps(timetable)
   held = incidents.filter(incident => incident.late > 0)
   var delays = List<Delay>()
-  goes_on = follow(steps, held, last_repeat, edit delays)
+  goes_on = follow(steps, held, last_repeat, edit delays, proof_only(plain))
   origins =
     held.map(incident => Origin { delay: position(delays, 0, incident.event), late: incident.late })
 
@@ -63,38 +112,158 @@ pub fn Forecast.new(timetable: Timetable, incidents: [Incident], last_repeat: Si
 
 // Multiplies a row of lateness by the table of steps, a repeat at a time, and lists the events that
 // are late. Returns whether any lateness goes on past `last_repeat`.
-fn follow(steps: Steps, held: [Incident], last_repeat: Size, edit delays: List<Delay>) -> Bool {
-  var row = List.filled(steps.events(), i32(0)), agenda = Agenda(steps.events())
-  var entering = Map<Int, List<Incident>>(), goes_on = false
-  entering[0] = copy held
-  for repeat in 0..=last_repeat {
-    for entry in entering.swap_remove(repeat) else continue {
-      row[entry.event] = max(row[entry.event], i32(entry.late))
-      agenda.add(entry.event)
+fn follow(
+  steps: Steps,
+  held: [Incident],
+  last_repeat: Size,
+  edit delays: List<Delay>,
+  plain: ProofOnly<Day>,
+) -> Bool {
+  proved require steps.is_table_of(plain.timetable), plain.shortened_by == 0, delays.is_empty()
+  proved require are_the_holds(plain, held)
+  claim are_all_delays(plain, delays, last_repeat + 1, 0)
+  claim result != is_on_time_after(plain, last_repeat)
+
+  var front = Front {
+    row: List.filled(steps.events(), i32(0)),
+    agenda: Agenda(steps.events()),
+    last_repeat,
+  }
+
+  front.entering[0] = copy held
+  proof starts_right(plain, front, held)
+  for repeat in 0..last_repeat + 1 {
+    invariant front.last_repeat == last_repeat
+      and front.is_tidy()
+      and every late in front.row { late == 0 }
+    invariant front.has_reached(plain, repeat, 0)
+    invariant are_all_delays(plain, delays, repeat, 0)
+
+    spec var next = 0
+    if front.enter(repeat, plain) {
+      var reached: Size = 0
+      loop {
+        invariant front.last_repeat == last_repeat
+          and front.is_tidy()
+          and not front.entering.has(repeat)
+        invariant reached <= next <= front.row.size and every e in 0..next { front.row[e] == 0 }
+        invariant front.has_reached(plain, repeat, next)
+        invariant are_all_delays(plain, delays, repeat, next)
+
+        spec before = front
+        spec listed = delays
+        event = front.agenda.take_next(reached) else {
+          proof keeps_lateness(plain, before, front, repeat, next)
+          prove every e in 0..front.row.size { not before.agenda.has(e) and front.row[e] == 0 }
+          break
+        }
+
+        proof skips_to(plain, before, listed, repeat, next, event)
+        reached = event
+        late = replace(edit front.row[event], 0)
+        delays.push(Delay { event: u32(event), repeat: u32(repeat), late })
+        spec taken = front
+        front.pass_on(steps.leaving(event), repeat, late, proof_only(event), plain)
+        proof visits(plain, steps, before, taken, front, repeat, event)
+        proof lists_one_more(plain, listed, delays[delays.size - 1])
+        spec next = event + 1
+      }
     }
 
-    var reached: Size = 0
-    while agenda.take_next(reached) is some(event) {
-      reached = event
-      late = replace(edit row[event], 0)
-      delays.push(Delay { event: u32(event), repeat: u32(repeat), late })
-      for step in steps.leaving(event) {
-        passed_on = late + step.weight
-        if passed_on <= 0 { continue }
-        if step.repeats == 0 {
-          row[step.to] = max(row[step.to], passed_on)
-          agenda.add(step.to)
-        } else if repeat + step.repeats <= last_repeat {
-          edit later = entering.get_or_insert(repeat + step.repeats, [])
-          later.push(Incident { event: step.to, late: passed_on })
-        } else {
-          goes_on = true
-        }
-      }
+    proof ends_repeat(plain, front, delays, repeat, next)
+  }
+
+  proof ends_right(plain, front)
+  front.goes_on
+}
+
+// The lateness that's on its way to events that haven't been visited yet.
+data Front {
+  row: List<i32>,                              // in this repeat
+  agenda: Agenda,                              // the events that are late in `row`
+  entering: Map<Int, List<Incident>> = Map(),  // in later repeats
+  last_repeat: Size,
+  goes_on: Bool = false,  // whether there's any after the last repeat
+}
+
+// Moves a repeat's lateness into the row, or returns false if there's none.
+inline fn Front.enter(edit self, repeat: Size, plain: ProofOnly<Day>) -> Bool {
+  proved require @is_tidy(), @has_reached(plain, repeat, 0)
+  claim @is_tidy(), @has_reached(plain, repeat, 0), not @entering.has(repeat)
+  claim @last_repeat == old @last_repeat, result or @row == old @row
+
+  spec before = self
+  entries = @entering.swap_remove(repeat) else return false
+  for done, entry in entries {
+    invariant @row.size == before.row.size and is_agenda_of(@row, @agenda)
+    invariant every e in 0..@row.size {
+      @row[e] == max(before.row[e], greatest(entries[..done], e))
+    }
+
+    @row[entry.event] = max(@row[entry.event], i32(entry.late))
+    @agenda.add(entry.event)
+  }
+
+  proof keeps_lateness(plain, before, self, repeat, 0)
+  true
+}
+
+// One row of the product: raises each event that a step leads to by `late` and that step's weight.
+inline fn Front.pass_on(
+  edit self,
+  leaving: [Step],
+  repeat: Size,
+  late: i32,
+  from: ProofOnly<Int>,
+  plain: ProofOnly<Day>,
+) {
+  proved require every step in leaving { step.is_gap_from(plain.timetable, from) }
+  proved require late == plain.late(from, repeat), plain.shortened_by == 0, late <= max_seconds
+  proved require @is_tidy(), @is_within(plain, repeat), repeat <= @last_repeat
+  claim @is_tidy(), @is_within(plain, repeat), @has_grown_from(old self, repeat, from)
+  claim every step in leaving {
+    @carries(repeat, step.to, repeat + step.repeats, late + step.weight)
+  }
+
+  spec start = self
+  for done, step in leaving {
+    invariant @is_tidy(), @is_within(plain, repeat), @has_grown_from(start, repeat, from)
+    invariant every i in 0..done {
+      @carries(repeat, leaving[i].to, repeat + leaving[i].repeats, late + leaving[i].weight)
+    }
+
+    proof day.keeps_gap(plain, step.to, repeat + step.repeats, step.gap)
+    passed_on = late + step.weight
+    if passed_on > 0 { @raise(repeat, step, passed_on) }
+  }
+}
+
+inline fn Front.raise(edit self, now: Size, step: Step, late: i32) {
+  proved require @is_tidy(), late > 0, now <= @last_repeat, step.to < @row.size
+  claim @is_tidy(), @last_repeat == old @last_repeat, @row.size == old @row.size
+  claim @goes_on == (old @goes_on or now + step.repeats > @last_repeat)
+  claim @entering.has(now) == (old @entering).has(now)
+  claim every e in 0..@row.size {
+    (step.repeats == 0 and e == step.to) or @row[e] == (old @row)[e]
+  }
+
+  claim every r in now..=@last_repeat {
+    every e in 0..@row.size {
+      was = (old self).lateness(now, e, r)
+      @lateness(now, e, r)
+        == if e == step.to and r == now + step.repeats { max(was, late) } else { was }
     }
   }
 
-  goes_on
+  if step.repeats == 0 {
+    @row[step.to] = max(@row[step.to], late)
+    @agenda.add(step.to)
+  } else if now + step.repeats <= @last_repeat {
+    edit later = @entering.get_or_insert(now + step.repeats, [])
+    later.push(Incident { event: step.to, late })
+  } else {
+    @goes_on = true
+  }
 }
 
 fn position(delays: [Delay], repeat: Size, event: Size) -> Size {
