@@ -28,6 +28,19 @@ spec fn spare(timetable: Timetable, gaps: [Gap]) -> Int {
 
 spec fn spanned(gaps: [Gap]) -> Int { gaps.sum(gap => gap.repeats) }
 
+spec fn gaps_at(timetable: Timetable, positions: [Size]) -> [Gap] {
+  require every at in positions { at < timetable.gaps.size }
+
+  positions.map(at => timetable.gaps[at])
+}
+
+// Whether its gaps form a loop in the timetable, and its totals are theirs.
+spec fn Loop.is_in(self, timetable: Timetable) -> Bool {
+  if any at in @gaps { at >= timetable.gaps.size } { return false }
+  gaps = gaps_at(timetable, @gaps)
+  is_loop(timetable, gaps) and @slack == spare(timetable, gaps) and @repeats == spanned(gaps)
+}
+
 spec fn is_never_beaten(timetable: Timetable, bound: Loop) -> Bool {
   every gaps: [Gap] {
     if is_loop(timetable, gaps) {
@@ -72,6 +85,36 @@ proof fn chain_costs_at_least(timetable: Timetable, bound: Loop, distance: [i128
   if gaps.size > 1 { chain_costs_at_least(timetable, bound, distance, before) }
 }
 
+// Within a repeat, gaps only lead to later events, so every loop spans one.
+proof fn chain_goes_forward(timetable: Timetable, gaps: [Gap]) {
+  require is_chain(timetable, gaps)
+  claim spanned(gaps) >= 0
+  claim spanned(gaps) > 0 or gaps[0].from < gaps[gaps.size - 1].to
+
+  if gaps.size > 1 { chain_goes_forward(timetable, gaps[..gaps.size - 1]) }
+}
+
+proof fn slacks_add_up(timetable: Timetable, positions: [Size]) {
+  require every at in positions { at < timetable.gaps.size }
+
+  spec gaps = gaps_at(timetable, positions)
+
+  require is_chain(timetable, gaps)
+
+  claim positions.sum(at => Int(timetable.gaps[at].repeats)) == spanned(gaps)
+  claim positions.sum(at => Int(timetable.slack(timetable.gaps[at])))
+    == spare(timetable, gaps)
+      + timetable.events[gaps[gaps.size - 1].to].time
+      - timetable.events[gaps[0].from].time
+
+  final = gaps[gaps.size - 1]
+  before = gaps_at(timetable, positions[..positions.size - 1])
+  prove gaps == before + [final]
+  prove spare(timetable, gaps)
+    == spare(timetable, before) + final.repeats * timetable.period - final.minimum
+  if positions.size > 1 { slacks_add_up(timetable, positions[..positions.size - 1]) }
+}
+
 // All that the search needs of a gap, close together. `gap` is its position in the timetable's
 // list.
 data Leg { gap: u32, from: u32, to: u32, repeats: i32, slack: Size }
@@ -93,9 +136,15 @@ spec fn covers_every_gap(timetable: Timetable, legs: [Leg]) -> Bool {
   }
 }
 
+spec fn has_only_gaps(timetable: Timetable, legs: [Leg]) -> Bool {
+  every leg in legs {
+    timetable.gaps.get(leg.gap) is some(gap) and gap.from == leg.from and gap.to == leg.to
+  }
+}
+
 // In this order, one pass follows a chain right through a repeat.
 fn legs_in_order(timetable: Timetable) -> List<Leg> {
-  claim covers_every_gap(timetable, result)
+  claim covers_every_gap(timetable, result), has_only_gaps(timetable, result)
 
   var order = List.filled_by(timetable.gaps.size, at => u32(at))
   order.sort_by_int(at => timetable.gaps[at].from)
@@ -105,16 +154,34 @@ fn legs_in_order(timetable: Timetable) -> List<Leg> {
   })
 }
 
-// Returns none if the timetable has no loop.
 pub fn tightest(timetable: Timetable) -> Loop? {
+  // A loop is found if the timetable has any, and it's really there.
+  claim if result is none {
+    every gaps: [Gap] { not is_loop(timetable, gaps) }
+  }
+
+  claim if result is some(found) { found.is_in(timetable) and found.repeats > 0 }
+
   // No loop has less slack for each repeat than the result's totals say.
   claim if result is some(found) { is_never_beaten(timetable, found) }
+
+  prove every gaps: [Gap] {
+    if is_loop(timetable, gaps) { spanned(gaps) > 0 }
+  } by {
+    chain_goes_forward(timetable, gaps)
+  }
 
   // Every real loop spans a repeat, so it's tighter than this.
   unbounded = Loop { gaps: [], slack: 1, repeats: 0 }
   legs = legs_in_order(timetable)
   var best = try tighter_loop(timetable, legs, unbounded)
-  while tighter_loop(timetable, legs, best) is some(tighter) { best = tighter }
+  while tighter_loop(timetable, legs, best) is some(tighter) {
+    invariant best.is_in(timetable)
+
+    best = tighter
+  }
+
+  proof chain_goes_forward(timetable, gaps_at(timetable, best.gaps))
   best
 }
 
@@ -123,18 +190,31 @@ data Approach { gap: u32, from: u32 }
 
 const nowhere = u32.max_value()
 
+spec fn are_gaps(timetable: Timetable, reached_by: [Approach]) -> Bool {
+  reached_by.size == timetable.events.size and every event, approach in reached_by {
+    approach.from == nowhere
+      or (timetable.gaps.get(approach.gap) is some(gap)
+        and gap.from == approach.from
+        and gap.to == event)
+  }
+}
+
 // This is Bellman and Ford's search for a negative cycle. A gap's cost is its slack less what
 // `bound` has for as many repeats, so a loop costs less than nothing just when it's tighter than
 // `bound`.
 fn tighter_loop(timetable: Timetable, legs: [Leg], bound: Loop) -> Loop? {
-  proved require covers_every_gap(timetable, legs)
+  proved require covers_every_gap(timetable, legs), has_only_gaps(timetable, legs)
+  claim if result is some(found) { found.is_in(timetable) }
   claim if result is none { is_never_beaten(timetable, bound) }
 
   var distance = List.filled(timetable.events.size, i128(0))
   var reached_by = List.filled(timetable.events.size, Approach { gap: nowhere, from: nowhere })
   loop {
+    invariant are_gaps(timetable, reached_by)
+
     var is_settled = true
     for done, leg in legs {
+      invariant are_gaps(timetable, reached_by)
       invariant if is_settled {
         every i in 0..done {
           every gap: Gap {
@@ -173,9 +253,14 @@ fn tighter_loop(timetable: Timetable, legs: [Leg], bound: Loop) -> Loop? {
 // Walks back from each event along the gap that last lowered its distance. Any loop among those
 // gaps costs less than nothing.
 fn tightest_among(timetable: Timetable, reached_by: [Approach]) -> Loop? {
+  proved require are_gaps(timetable, reached_by)
+  claim if result is some(found) { found.is_in(timetable) }
+
   var best: Loop? = none
   var walked_from = List.filled(reached_by.size, nowhere)
   for start in 0..reached_by.size {
+    invariant if best is some(known) { known.is_in(timetable) }
+
     var event = u32(start)
     while event != nowhere and walked_from[event] == nowhere {
       walked_from[event] = u32(start)
@@ -192,17 +277,53 @@ fn tightest_among(timetable: Timetable, reached_by: [Approach]) -> Loop? {
 }
 
 fn loop_through(timetable: Timetable, reached_by: [Approach], start: Size) -> Loop {
+  proved require are_gaps(timetable, reached_by), start < reached_by.size
+  claim result.is_in(timetable)
+
   var gaps = List<Size>(), event: Size = start
   while gaps.is_empty() or event != start {
+    invariant event == nowhere or leads_back(timetable, gaps, start, event)
+
     gaps.push(reached_by[event].gap)
     event = reached_by[event].from
   }
 
   gaps.reverse()
+  prove goes_round(timetable, gaps)
   earliest = gaps.find_min_by(at => timetable.gaps[at].from) else panic("a loop has a gap")
-  Loop {
-    gaps: gaps[earliest..] + gaps[..earliest],
-    slack: gaps.sum(at => Int(timetable.slack(timetable.gaps[at]))),
-    repeats: gaps.sum(at => Int(timetable.gaps[at].repeats)),
-  }
+  proof starts_anywhere(timetable, gaps, earliest)
+  with_totals(timetable, gaps[earliest..] + gaps[..earliest])
+}
+
+fn with_totals(timetable: Timetable, take gaps: List<Size>) -> Loop {
+  proved require goes_round(timetable, gaps)
+  claim result.is_in(timetable)
+
+  proof slacks_add_up(timetable, gaps)
+  slack = gaps.sum(at => Int(timetable.slack(timetable.gaps[at])))
+  repeats = gaps.sum(at => Int(timetable.gaps[at].repeats))
+  Loop { gaps, slack, repeats }
+}
+
+// Whether these gaps, followed backward, lead from `start` to `end`.
+spec fn leads_back(timetable: Timetable, positions: [Size], start: Int, end: Int) -> Bool {
+  if positions.is_empty() { return start == end }
+  gaps = timetable.gaps
+  (every at in positions { at < gaps.size })
+    and gaps[positions[0]].to == start
+    and gaps[positions[positions.size - 1]].from == end
+    and every i in 1..positions.size { gaps[positions[i - 1]].from == gaps[positions[i]].to }
+}
+
+spec fn goes_round(timetable: Timetable, positions: [Size]) -> Bool {
+  gaps = timetable.gaps
+  positions.size > 0
+    and (every at in positions { at < gaps.size })
+    and gaps[positions[positions.size - 1]].to == gaps[positions[0]].from
+    and every i in 1..positions.size { gaps[positions[i - 1]].to == gaps[positions[i]].from }
+}
+
+proof fn starts_anywhere(timetable: Timetable, positions: [Size], first: Int) {
+  require goes_round(timetable, positions), 0 <= first < positions.size
+  claim goes_round(timetable, positions[first..] + positions[..first])
 }

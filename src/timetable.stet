@@ -51,6 +51,8 @@ pub type Timetable {
       and (gap.repeats > 0 or gap.from < gap.to)
       and scheduled_gap(period, events, gap) >= gap.minimum
   }
+  // So the largest u32 is free to mean "no event".
+  claim @events.size <= 1 << 30
 
 // The time that the timetable leaves between a gap's events.
 pub fn scheduled_gap(period: Period, events: [Event], gap: Gap) -> Int {
@@ -133,6 +135,7 @@ pub fn Timetable.new(take draft: Draft) -> Timetable {
 fn running_order(draft: Draft) -> List<u32> {
   claim if succeeds {
     result.size == draft.events.size
+      and result.size <= 1 << 30
       and (every event in result { event < result.size })
       and every event in 0..result.size {
         any listed in result { listed == event }
