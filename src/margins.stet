@@ -1,10 +1,13 @@
 // Works out how much lateness each departure can absorb.
+part proofs/margins
+
 import parallel
 import ./closure { Arc }
+import ./day { Day, Hold }
 import ./elimination { Network }
 import ./maxplus { Weight, joined, no_chain }
 import ./reach
-import ./steps { Steps }
+import ./steps { Step, Steps }
 import ./times { Seconds }
 import ./timetable { Timetable }
 
@@ -18,8 +21,48 @@ pub data Margin {
   reaches: u32 = 0,         // how many of the timetable's departures the trial lateness holds up
 }
 
-// Returns a margin for each departure, in the timetable's order.
+// Unlike an Int, this has no limit.
+spec data Repeat { number: Int }
+
+// Whether this much lateness in one event ever makes another late, or itself in a later repeat.
+spec fn makes_late(timetable: Timetable, event: Int, late: Int, other: Int) -> Bool {
+  opaque
+
+  plain = Day { timetable, holds: [Hold { event, late }] }
+  any repeat: Repeat {
+    (other != event or repeat.number > 0) and plain.late(other, repeat.number) > 0
+  }
+}
+
+spec fn can_absorb(timetable: Timetable, event: Int, most: Int) -> Bool {
+  opaque
+
+  every late in 0..=most {
+    every at, other in timetable.events {
+      other.kind is :arrival or not makes_late(timetable, event, late, at)
+    }
+  }
+}
+
+spec fn Margin.has_true_limit(self, timetable: Timetable) -> Bool {
+  limit = @limit else return can_absorb(timetable, @departure, 1 << 30)
+  can_absorb(timetable, @departure, limit.absorbs)
+    and timetable.events.get(limit.holds_up)?.kind == :departure
+    and makes_late(timetable, @departure, limit.absorbs + 1, limit.holds_up)
+}
+
+spec fn departures_before(timetable: Timetable, end: Int) -> [Int] {
+  range_list(0, end).filter(at => timetable.events.get(at)?.kind == :departure)
+}
+
 pub fn margins(timetable: Timetable, trial_late: Seconds) -> List<Margin> {
+  // There's a margin for each departure, in the timetable's order.
+  claim result.map(margin => Int(margin.departure))
+    == departures_before(timetable, timetable.events.size)
+
+  // What it absorbs delays no other departure, and one second more delays the one that's named.
+  claim every margin in result { margin.has_true_limit(timetable) }
+
   steps = Steps(timetable)
   (loops, (nearest, reaches)) = parallel.both_complete(
     () => heaviest_loops(timetable, steps),
@@ -29,7 +72,11 @@ pub fn margins(timetable: Timetable, trial_late: Seconds) -> List<Margin> {
   var all = List<Margin>()
   all.reserve_exact(steps.events())
   for event in 0..steps.events() {
+    invariant all.map(margin => Int(margin.departure)) == departures_before(timetable, event)
+    invariant every margin in all { margin.has_true_limit(timetable) }
+
     if not timetable.is_departure(event) { continue }
+    proof nearest_is_the_limit(timetable, steps, nearest, event)
     Nearest { weight, departure } = nearest[event]
     all.push(Margin {
       departure: u32(event),
@@ -56,16 +103,31 @@ inline fn Nearest.beats(self, other: Nearest) -> Bool {
 // Multiplies the table of steps by a column until nothing changes. Each pass looks a repeat
 // further.
 fn nearest_departures(timetable: Timetable, steps: Steps) -> List<Nearest> {
+  proved require steps.is_table_of(timetable)
+  claim are_chains(timetable, result), is_settled_from(timetable, steps, result, 0)
+
   var nearest = List.filled(steps.events(), Nearest {}), is_settled = false
   while not is_settled {
+    invariant are_chains(timetable, nearest)
+    invariant if is_settled { is_settled_from(timetable, steps, nearest, 0) }
+
     is_settled = true
     for event in reverse 0..nearest.size {
-      for step in steps.leaving(event) {
+      invariant are_chains(timetable, nearest)
+      invariant if is_settled { is_settled_from(timetable, steps, nearest, event) }
+
+      for done, step in steps.leaving(event) {
+        invariant are_chains(timetable, nearest)
+        invariant if is_settled {
+          every i in 0..done { adds_nothing(timetable, nearest, event, steps.row(event)[i]) }
+        }
+
         var found = nearest[step.to]
         itself = Nearest { weight: 0, departure: step.to }
         if timetable.is_departure(step.to) and itself.beats(found) { found = itself }
         found.weight = joined(step.weight, found.weight)
         if found.beats(nearest[event]) {
+          proof extends_chain(timetable, step.gap, found.departure, -found.weight)
           nearest[event] = found
           is_settled = false
         }
