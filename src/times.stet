@@ -37,7 +37,21 @@ pub fn parse_length(text: [u8]) -> Seconds? {
   }
 }
 
+// A length, as it's printed.
+pub spec fn length(seconds: Int) -> [u8] {
+  opaque
+
+  if seconds == 0 { return "0s" }
+  counted(seconds / 3600, 'h') + counted(seconds % 3600 / 60, 'm') + counted(seconds % 60, 's')
+}
+
+spec fn counted(count: Int, letter: u8) -> [u8] {
+  if count > 0 { signed_decimal(count) + [letter] } else { [] }
+}
+
 pub fn length_text(seconds: Size) -> Text {
+  claim result == length(seconds)
+
   if seconds == 0 { return "0s" }
   var text = "", rest: Int = seconds
   for unit in Unit.all {
@@ -66,6 +80,50 @@ pub fn parse_clock(text: [u8]) -> Seconds? {
   if at == text.size { Seconds.of(hours * 3600 + minutes * 60 + seconds) } else { none }
 }
 
+// A time of day, as it's printed.
+pub spec fn clock(seconds: Int) -> [u8] {
+  opaque
+
+  zero_padded(seconds / 3600, 2)
+    + ":"
+    + zero_padded(seconds / 60 % 60, 2)
+    + ":"
+    + zero_padded(seconds % 60, 2)
+}
+
+// The time that a person takes text such as 14:05:30 to mean.
+pub spec fn time_shown(text: [u8]) -> Int? {
+  end = text.size
+  if end < 8 or text[end - 6] != ':' or text[end - 3] != ':' { return none }
+  hours = try parsed_int(text[..end - 6])
+  minutes = try parsed_int(text[end - 5..end - 3])
+  seconds = try parsed_int(text[end - 2..])
+  if 0 <= minutes < 60 and 0 <= seconds < 60 { (hours * 60 + minutes) * 60 + seconds } else { none }
+}
+
+pub proof fn clock_shows_its_time(seconds: Int) {
+  require 0 <= seconds <= Int.max_value()
+  claim time_shown(clock(seconds)) == seconds
+
+  has_two_digits(seconds / 60 % 60)
+  has_two_digits(seconds % 60)
+  int_reads_back(seconds / 3600, 2)
+  int_reads_back(seconds / 60 % 60, 2)
+  int_reads_back(seconds % 60, 2)
+  unfold clock(seconds)
+  text = clock(seconds)
+  prove text[..text.size - 6] == zero_padded(seconds / 3600, 2)
+  prove text[text.size - 5..text.size - 3] == zero_padded(seconds / 60 % 60, 2)
+  prove text[text.size - 2..] == zero_padded(seconds % 60, 2)
+}
+
+pub proof fn has_two_digits(n: Int) {
+  require 0 <= n < 100
+  claim zero_padded(n, 2) == [u8(48 + n / 10), u8(48 + n % 10)]
+}
+
 pub fn clock_text(seconds: Size) -> Text {
+  claim result == clock(seconds)
+
   "{(seconds / 3600).zero_pad(2)}:{(seconds / 60 % 60).zero_pad(2)}:{(seconds % 60).zero_pad(2)}"
 }

@@ -10,7 +10,7 @@ pub type Repeats = Int where 0 <= it <= times.max_seconds
 pub type Kind = departure | arrival
 
 // A stretch of the timetable's text. Names and reasons stay there, so that none has to be copied.
-pub data Span { start: Size = 0, end: Size = 0 }
+pub data Span { start: Size = 0, end: Size = 0 } where start <= end
 
 // Seconds or Repeats, in half the space.
 pub type Narrow = i32 where 0 <= it <= times.max_seconds
