@@ -1,7 +1,10 @@
 // Prints the two tables that can have a line for every event, or many more.
-import ./cells { add_clock, add_length, add_spaces, add_span, add_to_right, gutter, length_width }
+import ./cells {
+  add_clock, add_length, add_spaces, add_span, add_to_right, gutter, length_width, spaces, to_left,
+  to_right,
+}
 import ./forecast { Delay }
-import ./margins { Margin }
+import ./margins { Limit, Margin }
 import ./pages
 import ./times { Seconds, clock_text, length_text }
 import ./timetable { Gap, Timetable }
@@ -35,14 +38,11 @@ fn sorted_delays<E>(timetable: Timetable, all: [Delay], print: nonblocking fn([u
     "Event".pad_end(name),
     "Held up by",
   ]))
+  widths = DelayWidths { scheduled, predicted, late }
   pages.of_lines(all.size, (at, edit out) => {
     delay = all[at]
     prefetch_ahead(timetable, all, at)
-    add_clock(edit out, delay.scheduled(timetable), scheduled + gutter)
-    add_clock(edit out, delay.predicted(timetable), predicted)
-    add_length(edit out, Size(delay.late), gutter + late)
-    add_spaces(edit out, gutter)
-    add_span(edit out, timetable.text, timetable.events[delay.event].name)
+    add_delay(edit out, timetable, delay, widths)
     add_spaces(edit out, name - name_widths[delay.event] + gutter)
     if delay.cause() is some(gap) {
       add_cause(edit out, timetable, timetable.gaps[gap])
@@ -52,6 +52,35 @@ fn sorted_delays<E>(timetable: Timetable, all: [Delay], print: nonblocking fn([u
 
     out.push('\n')
   }, print)
+}
+
+data DelayWidths { scheduled: Size, predicted: Size, late: Size }
+
+spec fn name_of(timetable: Timetable, event: Int) -> [u8] {
+  name = timetable.events.get(event)?.name else return []
+  if name.end <= timetable.text.size { timetable.text.bytes[name.start..name.end] } else { [] }
+}
+
+// Appends a line as far as the event's name.
+inline fn add_delay(edit out: List<u8>, timetable: Timetable, delay: Delay, widths: DelayWidths) {
+  // The second time on the line is the first plus the lateness, so no tram is shown leaving early.
+  claim delay.event < timetable.events.size and delay.late > 0
+  claim if timetable.events.get(delay.event) is some(event) {
+    scheduled = event.time + delay.repeat * timetable.period
+    out
+      == old out
+        + to_left(times.clock(scheduled), widths.scheduled + gutter)
+        + to_left(times.clock(scheduled + delay.late), widths.predicted)
+        + to_right(times.length(delay.late), gutter + widths.late)
+        + spaces(gutter)
+        + name_of(timetable, delay.event)
+  }
+
+  add_clock(edit out, delay.scheduled(timetable), widths.scheduled + gutter)
+  add_clock(edit out, delay.predicted(timetable), widths.predicted)
+  add_length(edit out, Size(delay.late), gutter + widths.late)
+  add_spaces(edit out, gutter)
+  add_span(edit out, timetable.text, timetable.events[delay.event].name)
 }
 
 // Names and reasons are scattered through the file's text, so most of a line's time would otherwise
@@ -122,9 +151,7 @@ pub fn margins<E>(
     add_span(edit out, timetable.text, timetable.events[margin.departure].name)
     add_spaces(edit out, name - name_widths[margin.departure] + gutter)
     if margin.limit is some(limit) {
-      add_length(edit out, limit.absorbs, absorbs)
-      add_spaces(edit out, gutter)
-      add_span(edit out, timetable.text, timetable.events[limit.holds_up].name)
+      add_limit(edit out, timetable, limit, absorbs)
       add_spaces(edit out, holds_up - name_widths[limit.holds_up])
     } else {
       add_to_right(edit out, "any", absorbs)
@@ -141,4 +168,16 @@ pub fn margins<E>(
     add_to_right(edit out, "{margin.reaches}", gutter + reaches.size)
     out.push('\n')
   }, print)
+}
+
+inline fn add_limit(edit out: List<u8>, timetable: Timetable, limit: Limit, width: Size) {
+  claim out
+    == old out
+      + to_right(times.length(limit.absorbs), width)
+      + spaces(gutter)
+      + name_of(timetable, limit.holds_up)
+
+  add_length(edit out, limit.absorbs, width)
+  add_spaces(edit out, gutter)
+  add_span(edit out, timetable.text, timetable.events[limit.holds_up].name)
 }
