@@ -49,7 +49,13 @@ pub type Forecast {
   pub readonly origins: List<Origin>,
   // Whether every repeat after the last one that was followed is on time.
   pub readonly recovers: Bool,
+  // What it's a forecast of.
+  pub readonly plain: ProofOnly<Day>,
+  pub readonly last_repeat: ProofOnly<Size>,
 }
+  claim @plain.shortened_by == 0 and are_all_delays(@plain, @delays, @last_repeat + 1, 0)
+  claim are_all_links(@plain, @delays, @links, @last_repeat, @delays.size)
+  claim are_all_origins(@plain, @delays, @origins)
 
 pub spec fn day_with(timetable: Timetable, incidents: [Incident]) -> Day {
   Day {
@@ -83,6 +89,61 @@ pub spec fn are_all_delays(plain: Day, delays: [Delay], repeat: Int, event: Int)
     }
 }
 
+pub spec fn Link.is_gap(self, timetable: Timetable, delays: [Delay]) -> Bool {
+  gap = timetable.gaps.get(@gap) else return false
+  (some(first), some(second)) = (delays.get(@from), delays.get(@to)) else return false
+  (gap.from, gap.to) == (first.event, second.event)
+    and second.repeat == first.repeat + gap.repeats
+    and @slack == timetable.slack_at(@gap)
+}
+
+spec fn passes_on(timetable: Timetable, delay: Delay, at: Int, last_repeat: Int) -> Bool {
+  gap = timetable.gaps.get(at) else return false
+  gap.from == delay.event
+    and delay.late > timetable.slack_at(at)
+    and delay.repeat + gap.repeats <= last_repeat
+}
+
+// Whether there's a link, in order, for each gap that passes on one of the first `count` delays.
+pub spec fn are_all_links(
+  plain: Day,
+  delays: [Delay],
+  links: [Link],
+  last_repeat: Int,
+  count: Int,
+) -> Bool {
+  count <= delays.size
+    and (every link in links { link.is_gap(plain.timetable, delays) })
+    and (every j in 0..links.size {
+      every i in 0..j { links[i].from <= links[j].from }
+    })
+    and every from in 0..count {
+      every at in 0..plain.timetable.gaps.size {
+        if passes_on(plain.timetable, delays[from], at, last_repeat) {
+          any link in links { link.from == from and link.gap == at }
+        }
+      }
+    }
+}
+
+pub spec fn Origin.stands_for(self, delays: [Delay], hold: Hold) -> Bool {
+  delays.get(@delay) is some(delay)
+    and delay.repeat == 0
+    and delay.event == hold.event
+    and @late == hold.late
+}
+
+pub spec fn are_all_origins(plain: Day, delays: [Delay], origins: [Origin]) -> Bool {
+  opaque
+
+  (every origin in origins {
+    delays.get(origin.delay) is some(delay) and origin.late <= plain.held(delay.event, delay.repeat)
+  })
+    and every hold in plain.holds {
+      hold.late <= 0 or any origin in origins { origin.stands_for(delays, hold) }
+    }
+}
+
 spec fn is_on_time_after(plain: Day, last_repeat: Int) -> Bool {
   every repeat: Int {
     every event in 0..plain.timetable.events.size {
@@ -97,6 +158,7 @@ pub fn Forecast.new(timetable: Timetable, incidents: [Incident], last_repeat: Si
   // A predicted delay is the same, to the second, as working through the events one by one gives.
   claim are_all_delays(plain, result.delays, last_repeat + 1, 0)
   claim result.recovers == is_on_time_after(plain, last_repeat)
+  claim result.plain == plain and result.last_repeat == last_repeat
 
   steps = Steps(timetable)
   held = incidents.filter(incident => incident.late > 0)
@@ -105,9 +167,19 @@ pub fn Forecast.new(timetable: Timetable, incidents: [Incident], last_repeat: Si
   origins =
     held.map(incident => Origin { delay: position(delays, 0, incident.event), late: incident.late })
 
-  links = find_links(steps, delays, last_repeat)
+  links = find_links(steps, delays, last_repeat, proof_only(plain))
+  spec found = delays
+  prove are_all_origins(plain, delays, origins)
   find_causes(edit delays, links, origins)
-  Forecast { delays, links, origins, recovers: not goes_on }
+  proof ignores_causes(plain, found, delays, links, origins, last_repeat)
+  Forecast {
+    delays,
+    links,
+    origins,
+    recovers: not goes_on,
+    plain: proof_only(plain),
+    last_repeat: proof_only(last_repeat),
+  }
 }
 
 // Multiplies a row of lateness by the table of steps, a repeat at a time, and lists the events that
@@ -276,24 +348,44 @@ inline fn confirmed(delays: [Delay], at: Size, repeat: Size, event: Size) -> Siz
   panic("the tables missed a late event")
 }
 
-fn find_links(steps: Steps, delays: [Delay], last_repeat: Size) -> List<Link> {
-  var links = List<Link>(), place = List.filled(steps.events(), u32(0)), from: u32 = 0
-  for in_repeat in delays.chunks_by(delay => delay.repeat) {
-    for offset, delay in in_repeat { place[delay.event] = u32(from + offset) }
-    for delay in in_repeat {
-      for step in steps.leaving(delay.event) {
-        repeat = Int(delay.repeat) + step.repeats
-        if delay.late + step.weight <= 0 or repeat > last_repeat { continue }
-        to = if step.repeats == 0 {
-          confirmed(delays, place[step.to], repeat, step.to)
-        } else {
-          position(delays, repeat, step.to)
-        }
+fn find_links(
+  steps: Steps,
+  delays: [Delay],
+  last_repeat: Size,
+  plain: ProofOnly<Day>,
+) -> List<Link> {
+  proved require steps.is_table_of(plain.timetable)
+  claim are_all_links(plain, delays, result, last_repeat, delays.size)
 
-        links.push(Link { from, to: u32(to), gap: step.gap, slack: -step.weight })
+  var links = List<Link>(), place = List.filled(steps.events(), u32(0)), placed: Size = 0
+  for from, delay in delays {
+    invariant are_all_links(plain, delays, links, last_repeat, from)
+    invariant every link in links { link.from <= from }
+
+    while delays.get(placed) is some(next) and next.repeat == delay.repeat {
+      place[next.event] = u32(placed)
+      placed += 1
+    }
+
+    for done, step in steps.leaving(delay.event) {
+      invariant are_all_links(plain, delays, links, last_repeat, from)
+      invariant every link in links { link.from <= from }
+      invariant every i in 0..done {
+        at = steps.row(delay.event)[i].gap
+        if passes_on(plain.timetable, delay, at, last_repeat) {
+          any link in links { link.from == from and link.gap == at }
+        }
       }
 
-      from += 1
+      repeat = Int(delay.repeat) + step.repeats
+      if delay.late + step.weight <= 0 or repeat > last_repeat { continue }
+      to = if step.repeats == 0 {
+        confirmed(delays, place[step.to], repeat, step.to)
+      } else {
+        position(delays, repeat, step.to)
+      }
+
+      links.push(Link { from: u32(from), to: u32(to), gap: step.gap, slack: -step.weight })
     }
   }
 
@@ -303,12 +395,16 @@ fn find_links(steps: Steps, delays: [Delay], last_repeat: Size) -> List<Link> {
 // Works through the late events one by one to see what holds up each. That gives each one's
 // lateness a second time, so a mistake in the tables stops the program and is never printed.
 fn find_causes(edit delays: [Delay], links: [Link], origins: [Origin]) {
+  claim differ_only_in_causes(old delays, delays)
+
   var late = List.filled(delays.size, i32(0))
   for origin in origins {
     late[origin.delay] = max(late[origin.delay], i32(origin.late))
   }
 
   for link in links {
+    invariant differ_only_in_causes(old delays, delays)
+
     if late[link.from] - link.slack > late[link.to] {
       late[link.to] = late[link.from] - link.slack
       delays[link.to].held_by = link.gap

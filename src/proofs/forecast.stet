@@ -258,3 +258,25 @@ proof fn stays_on_time(plain: Day, front: Front, event: Int, repeat: Int) {
     stays_on_time(plain, front, gap.from, repeat - gap.repeats)
   }
 }
+
+spec fn differ_only_in_causes(before: [Delay], after: [Delay]) -> Bool {
+  after.size == before.size and every at in 0..after.size {
+    after[at] == Delay { ..before[at], held_by: after[at].held_by }
+  }
+}
+
+proof fn ignores_causes(
+  plain: Day,
+  before: [Delay],
+  after: [Delay],
+  links: [Link],
+  origins: [Origin],
+  last_repeat: Int,
+) {
+  require differ_only_in_causes(before, after), are_all_delays(plain, before, last_repeat + 1, 0)
+  require are_all_links(plain, before, links, last_repeat, before.size),
+    are_all_origins(plain, before, origins)
+  claim are_all_delays(plain, after, last_repeat + 1, 0)
+  claim are_all_links(plain, after, links, last_repeat, after.size)
+  claim are_all_origins(plain, after, origins)
+}
