@@ -1,12 +1,28 @@
 // Finds where slack would help, by replaying a forecast with one gap's minimum shortened.
+part proofs/advice
+
 import parallel
-import ./forecast { Forecast }
+import ./day { Day }
+import ./forecast { Forecast, Link, are_all_origins, is_before }
 import ./maxplus { lanes }
 import ./times { Seconds }
 import ./timetable { Narrow, Timetable }
 
 // Taking `shortened_by` off this gap's minimum would take `saves` off departures' total lateness.
 pub data Saving { gap: Size, shortened_by: Seconds, saves: Size = 0 }
+
+// Whether making the change, and working through the events again, saves just that much.
+spec fn Saving.is_true(self, forecast: Forecast) -> Bool {
+  opaque
+
+  changed = Day { ..forecast.plain, shortened_gap: @gap, shortened_by: @shortened_by }
+  @saves == forecast.plain.total(forecast.last_repeat) - changed.total(forecast.last_repeat)
+}
+
+// Whether it takes `extra` off a real gap, or all of a minimum that's less than that.
+spec fn Saving.is_possible(self, timetable: Timetable, extra: Int) -> Bool {
+  timetable.gaps.get(@gap) is some(gap) and @shortened_by == min(extra, gap.minimum)
+}
 
 // Returns the `count` gaps where up to `extra` more slack would save the most, best first. A gap
 // that would save nothing is left out.
@@ -17,17 +33,23 @@ pub fn savings(
   count: Size,
 ) -> List<Saving> {
   require count > 0
+  proved require forecast.plain.timetable == timetable
+  claim every saving in result {
+    saving.is_possible(timetable, extra) and saving.is_true(forecast) and saving.saves > 0
+  }
 
   var untried = upper_bounds(timetable, forecast, extra), best = List<Saving>()
   ring_size = 1 << longest_reach(forecast).bit_width()
   var batch_count = 1
   while not untried.is_empty() {
-    trials = take_best(edit untried, batch_count * lanes)
-    batches = parallel.filled_by(trials.size.ceil_div(lanes), batch => {
-      replay(timetable, forecast, trials.chunk_up_to(batch, lanes), ring_size)
-    })
+    invariant every trial in untried { trial.is_possible(timetable, extra) }
+    invariant every saving in best {
+      saving.is_possible(timetable, extra) and saving.is_true(forecast) and saving.saves > 0
+    }
 
-    var found = best + batches.flatten().filter(saving => saving.saves > 0)
+    trials = take_best(edit untried, batch_count * lanes)
+    replayed = replay_all(timetable, forecast, trials, ring_size)
+    var found = best + replayed.filter(saving => saving.saves > 0)
     best = take_best(edit found, count)
     if best.get(count - 1) is some(last) { untried.retain(bound => bound.beats(last)) }
     batch_count *= 4
@@ -40,8 +62,13 @@ fn Saving.beats(self, other: Saving) -> Bool { (@saves, other.gap) > (other.save
 
 // Removes the best `count` savings, and returns them in order.
 fn take_best(edit all: List<Saving>, count: Size) -> List<Saving> {
+  claim every saving in result { (old all).has(saving) }
+  claim every saving in all { (old all).has(saving) }
+
   var worst_first = Heap<Saving>()
   for saving in all {
+    invariant every kept in worst_first.items() { all.has(kept) }
+
     if worst_first.size < count {
       worst_first.push(saving, (a, b) => b.beats(a))
     } else if worst_first.peek() is some(worst) and saving.beats(worst) {
@@ -56,6 +83,8 @@ fn take_best(edit all: List<Saving>, count: Size) -> List<Saving> {
 // The most that each gap could save. A delay only shrinks if the gap is on its chain of causes, and
 // then by no more than its own lateness, or than `extra` for each time that the gap is there.
 fn upper_bounds(timetable: Timetable, forecast: Forecast, extra: Seconds) -> List<Saving> {
+  claim every bound in result { bound.is_possible(timetable, extra) }
+
   // For each delay, what it and all that it causes would save if they were `extra` less late.
   var at_stake = forecast.delays.map(delay => {
     if timetable.is_departure(delay.event) { min(Int(delay.late), extra) } else { 0 }
@@ -79,9 +108,36 @@ fn upper_bounds(timetable: Timetable, forecast: Forecast, extra: Seconds) -> Lis
 
 // How far ahead of its place among the delays a replay may have to write.
 fn longest_reach(forecast: Forecast) -> Size {
+  claim is_in_reach(forecast, result + 1)
+
   var longest = forecast.origins.map(origin => origin.delay).max() else 0
   for link in forecast.links { longest = max(longest, Size(link.to - link.from)) }
   longest
+}
+
+spec fn Saving.is_true_of_one(self, trials: [Saving], forecast: Forecast) -> Bool {
+  @is_true(forecast)
+    and any trial in trials { (trial.gap, trial.shortened_by) == (@gap, @shortened_by) }
+}
+
+fn replay_all(
+  timetable: Timetable,
+  forecast: Forecast,
+  trials: [Saving],
+  ring_size: Size,
+) -> List<Saving> {
+  proved require forecast.plain.timetable == timetable, is_in_reach(forecast, ring_size)
+  claim every saving in result { saving.is_true_of_one(trials, forecast) }
+
+  batches = parallel.filled_by(trials.size.ceil_div(lanes), batch => {
+    replay(timetable, forecast, trials.chunk_up_to(batch, lanes), ring_size)
+  })
+
+  prove every batch in batches {
+    every saving in batch { saving.is_true_of_one(trials, forecast) }
+  }
+
+  batches.flatten()
 }
 
 // Replays the forecast once for each trial, side by side in vector lanes.
@@ -93,38 +149,113 @@ simd fn replay(
   ring_size: Size,
 ) -> List<Saving> {
   require trials.size <= lanes and ring_size.is_power_of_two()
+  proved require forecast.plain.timetable == timetable, is_in_reach(forecast, ring_size)
+  claim result.size == trials.size
+  claim every k, saving in result {
+    saving == Saving { ..trials[k], saves: saving.saves } and saving.is_true(forecast)
+  }
 
-  var gaps = [i32(-1); lanes], extra: [Narrow; lanes] = [0; lanes]
+  var gaps = [i32(-1); lanes], extra: Lateness = [0; lanes]
   for k, trial in trials {
+    invariant every i in 0..k {
+      gaps[i] == trials[i].gap and extra[i] == trials[i].shortened_by
+    }
+
     (gaps[k], extra[k]) = (i32(trial.gap), i32(trial.shortened_by))
   }
 
-  // Only the delays that are within a link's reach are held, in a ring that can stay in the cache.
-  var ring: List<[Narrow; lanes]> = List.filled(ring_size, [0; lanes])
-  for origin in forecast.origins {
-    ring[origin.delay] = [max(ring[origin.delay][0], i32(origin.late)); lanes]
-  }
+  spec changes = Changes { gaps, extra }
+  var ring = starting_ring(forecast, ring_size)
+  spec var whole = unrolled(ring, forecast.delays.size)
+  proof starts_right(forecast, changes, ring)
 
   var saves = [0; lanes], next_link = 0
   for at, delay in forecast.delays {
-    var late = replace(edit ring[at & (ring_size - 1)], [0; lanes])
-    if timetable.is_departure(delay.event) {
-      var less = [i32(0); lanes]
-      for k in 0..lanes { less[k] = delay.late - late[k] }
-      for k in 0..lanes { saves[k] += less[k] }
+    invariant ring.size == ring_size and is_window_on(whole, ring, at)
+    invariant has_followed(forecast, changes, whole, next_link)
+    invariant every j in next_link..forecast.links.size { forecast.links[j].from >= at }
+    invariant every k in 0..lanes { saves[k] == saved(forecast, changes, k, at) }
+
+    proof is_final(forecast, changes, whole, next_link, at)
+    var late = take_from(edit ring, at, proof_only(whole))
+    if timetable.is_departure(delay.event) { add_savings(edit saves, delay.late, late) }
+    prove every k in 0..lanes { saves[k] == saved(forecast, changes, k, at + 1) } by {
+      unfold saved(forecast, changes, k, at + 1)
     }
 
     while forecast.links.get(next_link) is some(link) and link.from == at {
-      (gap, slack) = (i32(link.gap), link.slack)
-      var after = ring[link.to & (ring_size - 1)]
-      for k in 0..lanes {
-        after[k] = max(after[k], late[k] - slack - if gaps[k] == gap { extra[k] } else { 0 })
-      }
+      invariant ring.size == ring_size and is_window_on(whole, ring, at + 1)
+      invariant has_followed(forecast, changes, whole, next_link)
+      invariant every j in next_link..forecast.links.size { forecast.links[j].from >= at }
 
+      proof leads_forward(forecast, next_link)
+      after = passed_on(ring[link.to & (ring_size - 1)], late, link, gaps, extra)
+      proof stores_in_window(whole, ring, at + 1, link.to, after)
+      proof follows_link(forecast, changes, whole, next_link, late, after)
+      spec whole = whole.with_item_at(link.to, after)
       ring[link.to & (ring_size - 1)] = after
       next_link += 1
     }
   }
 
-  List.filled_by(trials.size, k => Saving { ..trials[k], saves: saves[k] })
+  found = List.filled_by(trials.size, k => Saving { ..trials[k], saves: saves[k] })
+  prove every k in 0..found.size { found[k].is_true(forecast) } by {
+    ends_right(forecast, changes, k, found[k])
+  }
+
+  found
+}
+
+// One delay's lateness in each trial.
+type Lateness = [Narrow; lanes]
+
+// Only the delays that are within a link's reach are held, in a ring that can stay in the cache.
+inline fn starting_ring(forecast: Forecast, size: Size) -> List<Lateness> {
+  claim result.size == size and has_origins(forecast, result, forecast.origins.size)
+
+  var ring: List<Lateness> = List.filled(size, [0; lanes])
+  for done, origin in forecast.origins {
+    invariant ring.size == size and has_origins(forecast, ring, done)
+
+    proof is_held(forecast, done)
+    ring[origin.delay] = [max(ring[origin.delay][0], i32(origin.late)); lanes]
+  }
+
+  ring
+}
+
+// Frees a delay's place in the ring for a later one.
+inline fn take_from(edit ring: [Lateness], at: Size, whole: ProofOnly<List<Lateness>>) -> Lateness {
+  require ring.size.is_power_of_two()
+  proved require is_window_on(whole, ring, at), at < whole.size
+  claim result == whole[at] and is_window_on(whole, ring, at + 1)
+
+  proof moves_window(whole, ring, at)
+  replace(edit ring[at & (ring.size - 1)], [0; lanes])
+}
+
+inline fn add_savings(edit saves: [Int; lanes], before: Narrow, late: Lateness) {
+  claim every k in 0..lanes { saves[k] == (old saves)[k] + before - late[k] }
+
+  var less = [i32(0); lanes]
+  for k in 0..lanes { less[k] = before - late[k] }
+  for k in 0..lanes { saves[k] += less[k] }
+}
+
+inline fn passed_on(
+  known: Lateness,
+  late: Lateness,
+  link: Link,
+  gaps: [i32; lanes],
+  extra: Lateness,
+) -> Lateness {
+  claim is_passed_on(known, late, link, Changes { gaps, extra }, result)
+
+  (gap, slack) = (i32(link.gap), link.slack)
+  var after = known
+  for k in 0..lanes {
+    after[k] = max(after[k], late[k] - slack - if gaps[k] == gap { extra[k] } else { 0 })
+  }
+
+  after
 }

@@ -75,6 +75,25 @@ pub spec fn Day.late(self, event: Int, repeat: Int) -> Int {
   if @has(event, repeat) { @actual(event, repeat) - @scheduled(event, repeat) } else { 0 }
 }
 
+// The lateness of all departures, added up as far as this repeat.
+pub spec fn Day.total(self, last_repeat: Int) -> Int { @total_before(0, last_repeat + 1) }
+
+pub spec fn Day.total_before(self, event: Int, repeat: Int) -> Int {
+  opaque
+
+  decreases (max(repeat, 0), max(event, 0))
+
+  if event > 0 {
+    return @total_before(event - 1, repeat) + @departs_late(event - 1, repeat)
+  }
+
+  if repeat > 0 { @total_before(@timetable.events.size, repeat - 1) } else { 0 }
+}
+
+pub spec fn Day.departs_late(self, event: Int, repeat: Int) -> Int {
+  if @timetable.events.get(event)?.kind == :departure { @late(event, repeat) } else { 0 }
+}
+
 // The rest restates that calculation in lateness and slack, which is what the products work in.
 
 // The lateness that the gap at this position brings to its second event, in that event's repeat.
@@ -173,4 +192,20 @@ pub proof fn has_cause(day: Day, event: Int, repeat: Int) {
     brings_what_it_allows(day, event, repeat, at)
     prove day.explains(event, repeat, range_list(0, count)[at])
   }
+}
+
+pub proof fn slack_makes_nothing_later(day: Day, eased: Day, event: Int, repeat: Int) {
+  require eased.timetable == day.timetable, eased.holds == day.holds
+  require day.shortened_by == 0, eased.shortened_by >= 0
+  decreases (max(repeat, 0), max(event, 0))
+  claim eased.late(event, repeat) <= day.late(event, repeat)
+
+  if not day.has(event, repeat) { return }
+  has_cause(eased, event, repeat)
+  keeps_hold(day, event, repeat)
+  cause = eased.cause(event, repeat)
+  if cause < 0 { return }
+  gap = day.timetable.gaps[cause]
+  keeps_gap(day, event, repeat, cause)
+  slack_makes_nothing_later(day, eased, gap.from, repeat - gap.repeats)
 }
