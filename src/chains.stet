@@ -31,10 +31,13 @@ pub type Longest {
   terms: List<Term>,         // for each event
   entry_columns: List<u32>,  // for each gap, if it crosses into a later repeat
   first_merge: Size = 1,
-  merges: List<(Term, Term)> = [],              // each only reads earlier columns
+  merges: List<(Term, Term)> = [],
   crossings: Map<Int, List<Crossing>> = Map(),  // by how many repeats they span
   endings: List<Ending> = [],                   // for each event
 }
+  claim @first_merge > 0 and reads_earlier_columns(@merges, @first_merge)
+  claim every term in @terms { term.column < @first_merge + @merges.size }
+  claim every column in @entry_columns { column < @first_merge }
 
 // Looking no more than a week ahead keeps every chain's weight far above `no_chain`.
 pub fn is_in_reach(timetable: Timetable, repeats: Repeats) -> Bool {
@@ -85,10 +88,14 @@ fn Longest.lay_out(edit self, timetable: Timetable) {
 }
 
 fn Longest.lead_to(edit self, event: Size, term: Term) {
+  proved require term.column < @first_merge + @merges.size
+
   if @terms[event] == unreached { @terms[event] = term } else { @merge(event, term) }
 }
 
 fn Longest.merge(edit self, event: Size, term: Term) {
+  proved require term.column < @first_merge + @merges.size
+
   @merges.push((@terms[event], term))
   @terms[event] = Term { column: u32(@first_merge + @merges.size - 1) }
 }
@@ -148,10 +155,54 @@ pub simd fn Band.fill(edit self, timetable: Timetable, longest: Longest, first: 
   }
 }
 
+// Whether a merge's column is the max-plus sum of its two terms, and of what it had to begin with.
+spec fn is_merged(columns: [Lanes], column: Int, terms: (Term, Term), had: Lanes) -> Bool {
+  (first, second) = terms
+  first.column < column
+    and second.column < column
+    and column < columns.size
+    and every k in 0..lanes {
+      by_first = columns[first.column][k] + first.weight
+      by_second = columns[second.column][k] + second.weight
+      columns[column][k] == max(had[k], max(by_first, by_second))
+    }
+}
+
+spec fn reads_earlier_columns(merges: [(Term, Term)], first_merge: Int) -> Bool {
+  every at, terms in merges { max(terms.0.column, terms.1.column) < first_merge + at }
+}
+
 // Extends a band's chains right through a repeat.
 inline fn multiply(edit columns: [Lanes], merges: [(Term, Term)], keeps_old: Bool) {
+  spec entries = old columns.size - merges.size
+  proved require entries >= 0, reads_earlier_columns(merges, entries)
+
+  // One pass is enough: every merge is the product of the columns as they end up.
+  claim columns[..entries] == (old columns)[..entries]
+  claim every at, terms in merges {
+    is_merged(
+      columns,
+      entries + at,
+      terms,
+      if keeps_old { (old columns)[entries + at] } else { no_chains },
+    )
+  }
+
   first_merge = columns.size - merges.size
   for at, (first, second) in merges {
+    invariant every j in 0..columns.size {
+      entries <= j < entries + at or columns[j] == (old columns)[j]
+    }
+
+    invariant every i in 0..at {
+      is_merged(
+        columns,
+        entries + i,
+        merges[i],
+        if keeps_old { (old columns)[entries + i] } else { no_chains },
+      )
+    }
+
     var best = if keeps_old { columns[first_merge + at] } else { no_chains }
     best = maxplus.raised(best, columns[first.column], first.weight)
     columns[first_merge + at] = maxplus.raised(best, columns[second.column], second.weight)

@@ -23,11 +23,15 @@ pub const no_chains: Lanes = [no_chain; lanes]
 
 // One term of a product: in each lane, the heavier of `best`, and `from` followed by `step`.
 pub inline fn raised(best: Lanes, from: Lanes, step: Weight) -> Lanes {
+  claim every k in 0..lanes { result[k] == max(best[k], from[k] + step) }
+
   var out = no_chains
   for k in 0..lanes { out[k] = max(best[k], from[k] + step) }
   out
 }
 
 pub inline fn is_any_heavier(these: Lanes, those: Lanes) -> Bool {
+  claim result == any k in 0..lanes { these[k] > those[k] }
+
   masks.bitmask_x16(k => these[k] > those[k]) != 0
 }
