@@ -48,6 +48,14 @@ test "every command names the events of every broken gap" with scenarios {
   })
 }
 
+test "a broken gap into a later repeat is given with that repeat's time" with scenarios {
+  with_tool(() => {
+    expect run_command("check -", input: shuttle.replace("2m +1", "3m +1")) == refused(1, """
+      line 5: out at 09:10:00 has to be at least 3m after in at 09:08:00 (turn the tram), so it's 1m too soon
+      """)
+  })
+}
+
 test "other timetables that are rejected" with scenarios {
   circle =
     "repeat 1m\ndepart a 0:00\ndepart b 0:00\ndepart c 0:00\ngap a b 0s\ngap b c 0s\ngap c a 0s"
@@ -158,6 +166,14 @@ test "a delay that outlasts --for says so" with scenarios {
   })
 }
 
+test "the last tram to leave needn't be the last that's scheduled" with scenarios {
+  input = "repeat 1h\ndepart a 9:00\ndepart b 9:10"
+  with_tool(() => {
+    expect run_command("delay - a=30m b=1m", input: input).stdout
+      .ends_with("Everything is on time after 09:30:00.\n")
+  })
+}
+
 test "an incident has to name an event, and can't make it early" with scenarios {
   with_tool(() => {
     expect run_command("delay shuttle out=0s") == printed("Everything is on time.")
@@ -246,6 +262,21 @@ test "a report with no loop, or no events" with scenarios {
       There's no loop of dependencies, so every delay dies out.
       """)
     expect run_command("report -", input: "repeat 1h").stdout.contains("There are no departures.")
+  })
+}
+
+test "the shortest period is rounded up, and a gap with no reason is given by its line"
+    with scenarios {
+  input = "repeat 1m\ndepart a 9:00\ngap a a 101s +2"
+  with_tool(() => {
+    expect run_command("report -", input: input).stdout.ends_with("""
+      Minimum  Slack  Gap
+        1m41s    19s  a -> a (gap on line 3)
+
+      It needs 1m41s of the 2m in 2 repeats. A delay on it shrinks by only 19s each time round.
+      With these gaps, no timetable could repeat in less than 51s.
+
+      """)
   })
 }
 

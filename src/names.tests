@@ -20,3 +20,11 @@ test "it adds and finds what a Map does" (added: List<Text>, others: List<Text>)
 
   for name in added + others { expect names.find(name) == plain.get(name) }
 }
+
+test "a name isn't taken for another that has the same hash" {
+  events = [Event { name: Span { start: 0, end: 1 }, kind: :arrival, time: 0 }]
+  var names = Names("a", events)
+  expect names.add(0)
+  expect names.slots[names.slot_for("a", hash_of("a"))].event == 1
+  expect names.slots[names.slot_for("b", hash_of("a"))].event == 0
+}

@@ -69,3 +69,10 @@ fn check_pieces(input: Str, piece_size: Size) {
 expect mistake_in("gap a b 1m\ngap a a 1m \"") == "4: the reason has no closing quote"
 expect mistake_in("arrive a 9:00\nleave") == "3: there's already an event a"
 expect mistake_in("gaps a a 1m +1") == "3: expected repeat, depart, arrive or gap"
+
+test "an indented line isn't lost" {
+  indent = each(" ", "\t", " \t ")
+  draft = parse("{indent}repeat 10m\n{indent}depart a 9:00\n{indent}gap a a 1m +1")
+  expect draft.events.size == 1
+  expect draft.gaps == [Gap { from: 0, to: 0, minimum: 60, repeats: 1, line: 3 }]
+}

@@ -75,6 +75,17 @@ class Network:
                 heapq.heappush(due, (planned, planned - ready, gap.second, later))
         return late
 
+    def least_slack(self, origin):
+        """The least slack in a chain from `origin` to each event, by Dijkstra's method."""
+        least, due = {}, sorted((self.slack(gap), gap.second) for gap in self.leaving[origin])
+        while due:
+            slack, event = heapq.heappop(due)
+            if event not in least:
+                least[event] = slack
+                for gap in self.leaving[event]:
+                    heapq.heappush(due, (slack + self.slack(gap), gap.second))
+        return least
+
 
 def run(text, command, *args):
     words = [os.environ["PROGRAM"], command, "-", *args]
@@ -127,6 +138,11 @@ def check_margins(network, lines):
         assert absorbs == "0s" or not held_up(departure, seconds(absorbs)), departure
         assert holds_up in held_up(departure, seconds(absorbs) + 1), departure
 
+    for _, departure, _, _, returns_above, reaches in rows[::100]:
+        least = network.least_slack(departure)
+        assert int(reaches) == sum(least[other] < 300 for other in network.departures & set(least))
+        assert least.get(departure) == (None if returns_above == "never" else seconds(returns_above))
+
 
 def check_loop(network, lines):
     loop = [network.gap_in(line) for line in lines]
@@ -148,12 +164,31 @@ def check_loop(network, lines):
     raise AssertionError("there's a tighter loop")
 
 
+def check_chains(network, repeats):
+    [[heading, *rows]] = network.run("chains", "--repeats", str(repeats))
+    events = heading.split(",")[1:]
+    assert sorted(events) == sorted(network.time) and len(rows) == len(events)
+
+    # No chain has a day of slack, so after such a delay each event waits for its longest chain.
+    day = 24 * 3600
+    for origin, row in list(zip(events, rows))[::401]:
+        late = network.lateness([(origin, day)], repeats)
+        start = network.time[origin] + day - repeats * PERIOD
+        required = [
+            str(network.time[event] + late[event, repeats] - start) if (event, repeats) in late else ""
+            for event in events
+        ]
+        assert row.split(",") == [origin, *required], origin
+
+
 whole = Network(24)
 check_nothing_is_lost(whole)
 check_delay(whole)
 _, margins, tightest, _ = whole.run("report")
 check_margins(whole, margins[2:])
 check_loop(whole, tightest[2:])
+check_chains(whole, 0)
+check_chains(whole, 1)
 
 # This has more events than 16 bits could number.
 enlarged = Network(200)
