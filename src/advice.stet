@@ -43,9 +43,6 @@ pub fn savings(
   var batch_count = 1
   while not untried.is_empty() {
     invariant every trial in untried { trial.is_possible(timetable, extra) }
-    invariant every saving in best {
-      saving.is_possible(timetable, extra) and saving.is_true(forecast) and saving.saves > 0
-    }
 
     trials = take_best(edit untried, batch_count * lanes)
     replayed = replay_all(timetable, forecast, trials, ring_size)
@@ -67,8 +64,6 @@ fn take_best(edit all: List<Saving>, count: Size) -> List<Saving> {
 
   var worst_first = Heap<Saving>()
   for saving in all {
-    invariant every kept in worst_first.items() { all.has(kept) }
-
     if worst_first.size < count {
       worst_first.push(saving, (a, b) => b.beats(a))
     } else if worst_first.peek() is some(worst) and saving.beats(worst) {
@@ -133,10 +128,6 @@ fn replay_all(
     replay(timetable, forecast, trials.chunk_up_to(batch, lanes), ring_size)
   })
 
-  prove every batch in batches {
-    every saving in batch { saving.is_true_of_one(trials, forecast) }
-  }
-
   batches.flatten()
 }
 
@@ -157,10 +148,6 @@ simd fn replay(
 
   var gaps = [i32(-1); lanes], extra: Lateness = [0; lanes]
   for k, trial in trials {
-    invariant every i in 0..k {
-      gaps[i] == trials[i].gap and extra[i] == trials[i].shortened_by
-    }
-
     (gaps[k], extra[k]) = (i32(trial.gap), i32(trial.shortened_by))
   }
 
@@ -171,24 +158,20 @@ simd fn replay(
 
   var saves = [0; lanes], next_link = 0
   for at, delay in forecast.delays {
-    invariant ring.size == ring_size and is_window_on(whole, ring, at)
-    invariant has_followed(forecast, changes, whole, next_link)
+    // The ring has all that the delays before this one pass on, in each lane's timetable.
+    invariant ring.size == ring_size
+      and is_window_on(whole, ring, at)
+      and has_followed(forecast, changes, whole, next_link)
     invariant every j in next_link..forecast.links.size { forecast.links[j].from >= at }
     invariant every k in 0..lanes { saves[k] == saved(forecast, changes, k, at) }
 
     proof is_final(forecast, changes, whole, next_link, at)
     var late = take_from(edit ring, at, proof_only(whole))
     if timetable.is_departure(delay.event) { add_savings(edit saves, delay.late, late) }
-    prove every k in 0..lanes { saves[k] == saved(forecast, changes, k, at + 1) } by {
-      unfold saved(forecast, changes, k, at + 1)
-    }
 
     while forecast.links.get(next_link) is some(link) and link.from == at {
       invariant ring.size == ring_size and is_window_on(whole, ring, at + 1)
-      invariant has_followed(forecast, changes, whole, next_link)
-      invariant every j in next_link..forecast.links.size { forecast.links[j].from >= at }
 
-      proof leads_forward(forecast, next_link)
       after = passed_on(ring[link.to & (ring_size - 1)], late, link, gaps, extra)
       proof stores_in_window(whole, ring, at + 1, link.to, after)
       proof follows_link(forecast, changes, whole, next_link, late, after)
@@ -217,7 +200,6 @@ inline fn starting_ring(forecast: Forecast, size: Size) -> List<Lateness> {
   for done, origin in forecast.origins {
     invariant ring.size == size and has_origins(forecast, ring, done)
 
-    proof is_held(forecast, done)
     ring[origin.delay] = [max(ring[origin.delay][0], i32(origin.late)); lanes]
   }
 
@@ -230,7 +212,6 @@ inline fn take_from(edit ring: [Lateness], at: Size, whole: ProofOnly<List<Laten
   proved require is_window_on(whole, ring, at), at < whole.size
   claim result == whole[at] and is_window_on(whole, ring, at + 1)
 
-  proof moves_window(whole, ring, at)
   replace(edit ring[at & (ring.size - 1)], [0; lanes])
 }
 

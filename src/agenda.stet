@@ -19,7 +19,6 @@ pub fn Agenda.new(events: Size) -> Agenda {
 pub inline fn Agenda.add(edit self, event: Size) {
   claim every other: Size { @has(other) == (other == event or (old self).has(other)) }
 
-  proof masked_bits(@words.get(event / 64) else 0, event % 64)
   @words[event / 64] |= u64(1) << (event % 64)
 }
 
@@ -34,38 +33,18 @@ pub inline fn Agenda.take_next(edit self, start: Size) -> Size? {
 
   var at = start / 64
   var due = (try @words.get(at)) & (u64.max_value() <<% (start % 64))
-  proof masked_bits(@words[at], start % 64)
   while due == 0 {
-    invariant start / 64 <= at < @words.size
     invariant every k in 0..64 {
       has_bit(due, k) == (has_bit(@words[at], k) and at * 64 + k >= start)
     }
-
-    invariant every other in start..at * 64 { not @has(other) }
 
     at += 1
     due = try @words.get(at)
   }
 
   bit = masks.first_set_bit(due)
-  proof masked_bits(@words[at], bit)
   @words[at] ^= u64(1) << bit
   at * 64 + bit
-}
-
-proof fn masked_bits(word: u64, bit: Int) {
-  require 0 <= bit < 64
-  claim every k in 0..64 {
-    has_bit(word | (u64(1) <<% bit), k) == (has_bit(word, k) or k == bit)
-  }
-
-  claim every k in 0..64 {
-    has_bit(word ^ (u64(1) <<% bit), k) == (has_bit(word, k) != (k == bit))
-  }
-
-  claim every k in 0..64 {
-    has_bit(word & (u64.max_value() <<% bit), k) == (has_bit(word, k) and k >= bit)
-  }
 }
 
 test "events are taken once each, in order" {

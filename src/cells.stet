@@ -61,7 +61,6 @@ spec fn pair(digits: u64) -> [u8] { [u8.wrap(digits), u8.wrap(digits >> 8)] }
 pub inline fn add_clock(edit out: List<u8>, seconds: Size, width: Size) {
   claim out == old out + to_left(times.clock(seconds), width)
 
-  spec before = out
   end = out.size + width
   if seconds < hundred_hours {
     proof {
@@ -72,7 +71,6 @@ pub inline fn add_clock(edit out: List<u8>, seconds: Size, width: Size) {
 
     (hours, minutes) = (digit_pairs[seconds / 3600], digit_pairs[seconds / 60 % 60])
     add_pairs(edit out, hours, minutes, digit_pairs[seconds % 60])
-    prove out == before + times.clock(seconds) by { unfold times.clock(seconds) }
   } else {
     out.extend(times.clock_text(seconds))
   }
@@ -120,12 +118,6 @@ const length_parts = LengthParts()
 
 inline fn LengthParts.words(self, seconds: Size) -> (Word, Word) {
   claim seconds == 0 or result.0.text() + result.1.text() == times.length(seconds)
-
-  proof {
-    unfold times.length(seconds)
-    unfold times.length(3600 * (seconds / 3600))
-    unfold times.length(seconds % 3600)
-  }
 
   (@whole_hours[seconds / 3600], @under_an_hour[seconds % 3600])
 }

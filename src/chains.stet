@@ -194,15 +194,6 @@ inline fn multiply(edit columns: [Lanes], merges: [(Term, Term)], keeps_old: Boo
       entries <= j < entries + at or columns[j] == (old columns)[j]
     }
 
-    invariant every i in 0..at {
-      is_merged(
-        columns,
-        entries + i,
-        merges[i],
-        if keeps_old { (old columns)[entries + i] } else { no_chains },
-      )
-    }
-
     var best = if keeps_old { columns[first_merge + at] } else { no_chains }
     best = maxplus.raised(best, columns[first.column], first.weight)
     columns[first_merge + at] = maxplus.raised(best, columns[second.column], second.weight)

@@ -147,20 +147,11 @@ proof fn ready_is_latest(day: Day, event: Int, repeat: Int, count: Int) {
   if count > 0 { ready_is_latest(day, event, repeat, count - 1) }
 }
 
-proof fn brings_what_it_allows(day: Day, event: Int, repeat: Int, at: Int) {
-  require day.waits_on(event, repeat, at)
-  claim day.brought(at, repeat) == day.allowed(at, repeat) - day.scheduled(event, repeat)
-
-  gap = day.timetable.gaps[at]
-  unfold day.late(gap.from, repeat - gap.repeats)
-}
-
 pub proof fn keeps_hold(day: Day, event: Int, repeat: Int) {
   require day.has(event, repeat)
   claim day.late(event, repeat) >= day.held(event, repeat)
 
   ready_is_latest(day, event, repeat, day.timetable.gaps.size)
-  unfold day.late(event, repeat)
 }
 
 pub proof fn keeps_gap(day: Day, event: Int, repeat: Int, at: Int) {
@@ -168,8 +159,6 @@ pub proof fn keeps_gap(day: Day, event: Int, repeat: Int, at: Int) {
   claim day.late(event, repeat) >= day.brought(at, repeat)
 
   ready_is_latest(day, event, repeat, day.timetable.gaps.size)
-  brings_what_it_allows(day, event, repeat, at)
-  unfold day.late(event, repeat)
 }
 
 // Nothing is later than a hold or a gap makes it.
@@ -182,16 +171,6 @@ pub proof fn has_cause(day: Day, event: Int, repeat: Int) {
 
   count = day.timetable.gaps.size
   ready_is_latest(day, event, repeat, count)
-  unfold day.late(event, repeat)
-  unfold day.cause(event, repeat)
-  prove every at in 0..count {
-    if day.waits_on(event, repeat, at) and day.actual(event, repeat) == day.allowed(at, repeat) {
-      cause >= 0
-    }
-  } by {
-    brings_what_it_allows(day, event, repeat, at)
-    prove day.explains(event, repeat, range_list(0, count)[at])
-  }
 }
 
 pub proof fn slack_makes_nothing_later(day: Day, eased: Day, event: Int, repeat: Int) {

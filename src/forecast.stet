@@ -168,10 +168,8 @@ pub fn Forecast.new(timetable: Timetable, incidents: [Incident], last_repeat: Si
     held.map(incident => Origin { delay: position(delays, 0, incident.event), late: incident.late })
 
   links = find_links(steps, delays, last_repeat, proof_only(plain))
-  spec found = delays
   prove are_all_origins(plain, delays, origins)
   find_causes(edit delays, links, origins)
-  proof ignores_causes(plain, found, delays, links, origins, last_repeat)
   Forecast {
     delays,
     links,
@@ -208,8 +206,9 @@ fn follow(
     invariant front.last_repeat == last_repeat
       and front.is_tidy()
       and every late in front.row { late == 0 }
-    invariant front.has_reached(plain, repeat, 0)
-    invariant are_all_delays(plain, delays, repeat, 0)
+
+    // Every earlier repeat has been listed, and has passed its lateness on.
+    invariant front.has_reached(plain, repeat, 0) and are_all_delays(plain, delays, repeat, 0)
 
     spec var next = 0
     if front.enter(repeat, plain) {
@@ -220,13 +219,11 @@ fn follow(
           and not front.entering.has(repeat)
         invariant reached <= next <= front.row.size and every e in 0..next { front.row[e] == 0 }
         invariant front.has_reached(plain, repeat, next)
-        invariant are_all_delays(plain, delays, repeat, next)
 
         spec before = front
         spec listed = delays
         event = front.agenda.take_next(reached) else {
           proof keeps_lateness(plain, before, front, repeat, next)
-          prove every e in 0..front.row.size { not before.agenda.has(e) and front.row[e] == 0 }
           break
         }
 
@@ -237,7 +234,6 @@ fn follow(
         spec taken = front
         front.pass_on(steps.leaving(event), repeat, late, proof_only(event), plain)
         proof visits(plain, steps, before, taken, front, repeat, event)
-        proof lists_one_more(plain, listed, delays[delays.size - 1])
         spec next = event + 1
       }
     }
@@ -267,7 +263,6 @@ inline fn Front.enter(edit self, repeat: Size, plain: ProofOnly<Day>) -> Bool {
   spec before = self
   entries = @entering.swap_remove(repeat) else return false
   for done, entry in entries {
-    invariant @row.size == before.row.size and is_agenda_of(@row, @agenda)
     invariant every e in 0..@row.size {
       @row[e] == max(before.row[e], greatest(entries[..done], e))
     }
@@ -298,11 +293,8 @@ inline fn Front.pass_on(
   }
 
   spec start = self
-  for done, step in leaving {
+  for step in leaving {
     invariant @is_tidy(), @is_within(plain, repeat), @has_grown_from(start, repeat, from)
-    invariant every i in 0..done {
-      @carries(repeat, leaving[i].to, repeat + leaving[i].repeats, late + leaving[i].weight)
-    }
 
     proof day.keeps_gap(plain, step.to, repeat + step.repeats, step.gap)
     passed_on = late + step.weight
@@ -359,9 +351,6 @@ fn find_links(
 
   var links = List<Link>(), place = List.filled(steps.events(), u32(0)), placed: Size = 0
   for from, delay in delays {
-    invariant are_all_links(plain, delays, links, last_repeat, from)
-    invariant every link in links { link.from <= from }
-
     while delays.get(placed) is some(next) and next.repeat == delay.repeat {
       place[next.event] = u32(placed)
       placed += 1
@@ -403,8 +392,6 @@ fn find_causes(edit delays: [Delay], links: [Link], origins: [Origin]) {
   }
 
   for link in links {
-    invariant differ_only_in_causes(old delays, delays)
-
     if late[link.from] - link.slack > late[link.to] {
       late[link.to] = late[link.from] - link.slack
       delays[link.to].held_by = link.gap

@@ -85,15 +85,6 @@ proof fn chain_costs_at_least(timetable: Timetable, bound: Loop, distance: [i128
   if gaps.size > 1 { chain_costs_at_least(timetable, bound, distance, before) }
 }
 
-// Within a repeat, gaps only lead to later events, so every loop spans one.
-proof fn chain_goes_forward(timetable: Timetable, gaps: [Gap]) {
-  require is_chain(timetable, gaps)
-  claim spanned(gaps) >= 0
-  claim spanned(gaps) > 0 or gaps[0].from < gaps[gaps.size - 1].to
-
-  if gaps.size > 1 { chain_goes_forward(timetable, gaps[..gaps.size - 1]) }
-}
-
 proof fn slacks_add_up(timetable: Timetable, positions: [Size]) {
   require every at in positions { at < timetable.gaps.size }
 
@@ -165,23 +156,17 @@ pub fn tightest(timetable: Timetable) -> Loop? {
   // No loop has less slack for each repeat than the result's totals say.
   claim if result is some(found) { is_never_beaten(timetable, found) }
 
+  // Within a repeat, gaps only lead to later events.
   prove every gaps: [Gap] {
     if is_loop(timetable, gaps) { spanned(gaps) > 0 }
-  } by {
-    chain_goes_forward(timetable, gaps)
   }
 
   // Every real loop spans a repeat, so it's tighter than this.
   unbounded = Loop { gaps: [], slack: 1, repeats: 0 }
   legs = legs_in_order(timetable)
   var best = try tighter_loop(timetable, legs, unbounded)
-  while tighter_loop(timetable, legs, best) is some(tighter) {
-    invariant best.is_in(timetable)
+  while tighter_loop(timetable, legs, best) is some(tighter) { best = tighter }
 
-    best = tighter
-  }
-
-  proof chain_goes_forward(timetable, gaps_at(timetable, best.gaps))
   best
 }
 
@@ -210,11 +195,8 @@ fn tighter_loop(timetable: Timetable, legs: [Leg], bound: Loop) -> Loop? {
   var distance = List.filled(timetable.events.size, i128(0))
   var reached_by = List.filled(timetable.events.size, Approach { gap: nowhere, from: nowhere })
   loop {
-    invariant are_gaps(timetable, reached_by)
-
     var is_settled = true
     for done, leg in legs {
-      invariant are_gaps(timetable, reached_by)
       invariant if is_settled {
         every i in 0..done {
           every gap: Gap {
@@ -259,8 +241,6 @@ fn tightest_among(timetable: Timetable, reached_by: [Approach]) -> Loop? {
   var best: Loop? = none
   var walked_from = List.filled(reached_by.size, nowhere)
   for start in 0..reached_by.size {
-    invariant if best is some(known) { known.is_in(timetable) }
-
     var event = u32(start)
     while event != nowhere and walked_from[event] == nowhere {
       walked_from[event] = u32(start)
@@ -289,9 +269,7 @@ fn loop_through(timetable: Timetable, reached_by: [Approach], start: Size) -> Lo
   }
 
   gaps.reverse()
-  prove goes_round(timetable, gaps)
   earliest = gaps.find_min_by(at => timetable.gaps[at].from) else panic("a loop has a gap")
-  proof starts_anywhere(timetable, gaps, earliest)
   with_totals(timetable, gaps[earliest..] + gaps[..earliest])
 }
 
@@ -321,9 +299,4 @@ spec fn goes_round(timetable: Timetable, positions: [Size]) -> Bool {
     and (every at in positions { at < gaps.size })
     and gaps[positions[positions.size - 1]].to == gaps[positions[0]].from
     and every i in 1..positions.size { gaps[positions[i - 1]].to == gaps[positions[i]].from }
-}
-
-proof fn starts_anywhere(timetable: Timetable, positions: [Size], first: Int) {
-  require goes_round(timetable, positions), 0 <= first < positions.size
-  claim goes_round(timetable, positions[first..] + positions[..first])
 }

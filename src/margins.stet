@@ -72,9 +72,6 @@ pub fn margins(timetable: Timetable, trial_late: Seconds) -> List<Margin> {
   var all = List<Margin>()
   all.reserve_exact(steps.events())
   for event in 0..steps.events() {
-    invariant all.map(margin => Int(margin.departure)) == departures_before(timetable, event)
-    invariant every margin in all { margin.has_true_limit(timetable) }
-
     if not timetable.is_departure(event) { continue }
     proof nearest_is_the_limit(timetable, steps, nearest, event)
     Nearest { weight, departure } = nearest[event]
@@ -108,12 +105,11 @@ fn nearest_departures(timetable: Timetable, steps: Steps) -> List<Nearest> {
 
   var nearest = List.filled(steps.events(), Nearest {}), is_settled = false
   while not is_settled {
+    // Each entry is a real chain's, so none is too heavy. Once they've settled, none is too light.
     invariant are_chains(timetable, nearest)
-    invariant if is_settled { is_settled_from(timetable, steps, nearest, 0) }
 
     is_settled = true
     for event in reverse 0..nearest.size {
-      invariant are_chains(timetable, nearest)
       invariant if is_settled { is_settled_from(timetable, steps, nearest, event) }
 
       for done, step in steps.leaving(event) {

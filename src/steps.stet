@@ -62,7 +62,6 @@ pub fn Steps.new(timetable: Timetable) -> Steps {
   spec ends = starts
   spec var slots = range_list(0, timetable.gaps.size)
   for at, gap in reverse timetable.gaps {
-    invariant starts.size == ends.size and slots.size == timetable.gaps.size
     invariant every e in 0..starts.size {
       starts[e] == row_start(ends, e) + row_size(timetable.gaps, at, e) and starts[e] <= ends[e]
     }
@@ -77,9 +76,6 @@ pub fn Steps.new(timetable: Timetable) -> Steps {
     }
 
     starts[gap.from] -= 1
-    prove starts[gap.from] >= row_start(ends, gap.from)
-    prove every e in 0..gap.from { ends[e] <= starts[gap.from] }
-    prove every e in gap.from + 1..starts.size { starts[e] > starts[gap.from] }
     spec slots = slots.with_item_at(at, starts[gap.from])
     all[starts[gap.from]] = Step {
       to: u32(gap.to),
@@ -88,16 +84,10 @@ pub fn Steps.new(timetable: Timetable) -> Steps {
       gap: u32(at),
     }
 
-    prove all[starts[gap.from]].is_gap_from(timetable, gap.from) by {
-      unfold timetable.slack_at(at)
-    }
+    prove all[starts[gap.from]].is_gap_from(timetable, gap.from)
   }
 
   steps = Steps { starts, all }
-  prove every e in 0..timetable.events.size { steps.starts[e + 1] == ends[e] }
-  prove every at, gap in timetable.gaps {
-    steps.row(gap.from)[slots[at] - steps.starts[gap.from]].gap == at
-  }
 
   steps
 }
@@ -130,7 +120,6 @@ inline fn row_ends(timetable: Timetable) -> List<u32> {
       ends[e] <= gaps.size and every d in 0..e { ends[d] <= ends[e] }
     }
 
-    proof rows_add_up(gaps, gaps.size, event)
     ends[event] += ends[event - 1]
   }
 

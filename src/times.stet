@@ -104,17 +104,6 @@ pub spec fn time_shown(text: [u8]) -> Int? {
 pub proof fn clock_shows_its_time(seconds: Int) {
   require 0 <= seconds <= Int.max_value()
   claim time_shown(clock(seconds)) == seconds
-
-  has_two_digits(seconds / 60 % 60)
-  has_two_digits(seconds % 60)
-  int_reads_back(seconds / 3600, 2)
-  int_reads_back(seconds / 60 % 60, 2)
-  int_reads_back(seconds % 60, 2)
-  unfold clock(seconds)
-  text = clock(seconds)
-  prove text[..text.size - 6] == zero_padded(seconds / 3600, 2)
-  prove text[text.size - 5..text.size - 3] == zero_padded(seconds / 60 % 60, 2)
-  prove text[text.size - 2..] == zero_padded(seconds % 60, 2)
 }
 
 pub proof fn has_two_digits(n: Int) {

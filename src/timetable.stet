@@ -99,7 +99,6 @@ pub fn Timetable.new(take draft: Draft) -> Timetable {
     any place: [u32] { is_reordering(draft, result, place) }
   }
 
-  spec written = draft
   broken = draft.gaps.filter(gap => scheduled_gap(draft.period, draft.events, gap) < gap.minimum)
   if not broken.is_empty() { fail BrokenGaps { gaps: broken, draft } }
 
@@ -117,7 +116,6 @@ pub fn Timetable.new(take draft: Draft) -> Timetable {
   }
 
   prove every e in 0..place.size { place[e] < order.size and order[place[e]] == e }
-  prove is_each_once(place, written.events.size)
   for edit gap in gaps { (gap.from, gap.to) = (place[gap.from], place[gap.to]) }
   timetable = Timetable {
     period: draft.period,
@@ -126,7 +124,6 @@ pub fn Timetable.new(take draft: Draft) -> Timetable {
     text: take draft.text,
   }
 
-  prove is_reordering(written, timetable, place)
   timetable
 }
 

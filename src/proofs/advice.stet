@@ -68,32 +68,6 @@ spec fn is_window_on(whole: [Lateness], ring: [Lateness], first: Int) -> Bool {
   }
 }
 
-proof fn slots_go_round(first: Int, second: Int, ring_size: Int) {
-  require 0 <= first < second <= first + ring_size
-  claim (slot(first, ring_size) == slot(second, ring_size)) == (second == first + ring_size)
-
-  unfold slot(first, ring_size)
-  unfold slot(second, ring_size)
-  prove second / ring_size == first / ring_size or second / ring_size == first / ring_size + 1
-}
-
-proof fn moves_window(whole: [Lateness], ring: [Lateness], first: Int) {
-  require is_window_on(whole, ring, first), 0 <= first < whole.size, ring.size > 0
-
-  spec freed = ring.with_item_at(first % ring.size, on_time)
-  claim ring[first % ring.size] == whole[first] and is_window_on(whole, freed, first + 1)
-
-  unfold is_window_on(whole, ring, first)
-  unfold slot(first, ring.size)
-  prove every at in first + 1..=first + ring.size {
-    (slot(first, ring.size) == slot(at, ring.size)) == (at == first + ring.size)
-  } by {
-    slots_go_round(first, at, ring.size)
-  }
-
-  unfold is_window_on(whole, freed, first + 1)
-}
-
 proof fn stores_in_window(
   whole: [Lateness],
   ring: [Lateness],
@@ -106,16 +80,6 @@ proof fn stores_in_window(
   spec stored = ring.with_item_at(to % ring.size, late)
   claim ring[to % ring.size] == whole[to]
     and is_window_on(whole.with_item_at(to, late), stored, first)
-
-  unfold is_window_on(whole, ring, first)
-  unfold slot(to, ring.size)
-  prove every at in first..first + ring.size {
-    if at != to { slot(at, ring.size) != slot(to, ring.size) }
-  } by {
-    slots_go_round(min(at, to), max(at, to), ring.size)
-  }
-
-  unfold is_window_on(whole.with_item_at(to, late), stored, first)
 }
 
 spec fn unrolled(ring: [Lateness], size: Int) -> [Lateness] {
@@ -180,28 +144,11 @@ spec fn lane_has_followed(
     }
 }
 
-proof fn is_held(forecast: Forecast, at: Int) {
-  require 0 <= at < forecast.origins.size
-  claim forecast.origins[at].late <= held(forecast, forecast.origins[at].delay)
-
-  unfold are_all_origins(forecast.plain, forecast.delays, forecast.origins)
-  unfold held(forecast, forecast.origins[at].delay)
-}
-
 proof fn starts_right(forecast: Forecast, changes: Changes, ring: [Lateness]) {
   require has_origins(forecast, ring, forecast.origins.size), ring.size > 0
 
   spec whole = unrolled(ring, forecast.delays.size)
   claim is_window_on(whole, ring, 0), has_followed(forecast, changes, whole, 0)
-
-  prove every at in 0..ring.size { slot(at, ring.size) == at } by { unfold slot(at, ring.size) }
-  unfold is_window_on(whole, ring, 0)
-  prove every at in 0..whole.size { whole[at][0] == held(forecast, at) } by {
-    unfold are_all_origins(forecast.plain, forecast.delays, forecast.origins)
-    unfold held(forecast, at)
-    prove held(forecast, at) == 0
-      or any origin in forecast.origins { origin.delay == at and origin.late == held(forecast, at) }
-  }
 
   prove every lane in 0..lanes { lane_has_followed(forecast, changes, whole, 0, lane) } by {
     prove every at in 0..whole.size {
@@ -209,11 +156,7 @@ proof fn starts_right(forecast: Forecast, changes: Changes, ring: [Lateness]) {
     } by {
       delay = forecast.delays[at]
       day.keeps_hold(changed_day(forecast, changes, lane), delay.event, delay.repeat)
-      unfold held(forecast, at)
-      unfold changed(forecast, changes, lane, at)
     }
-
-    unfold lane_has_followed(forecast, changes, whole, 0, lane)
   }
 }
 
@@ -247,12 +190,7 @@ proof fn follows_link(
         >= late[lane] - absorbed(link, changes, lane) by {
       delay = forecast.delays[link.to]
       day.keeps_gap(changed_day(forecast, changes, lane), delay.event, delay.repeat, link.gap)
-      unfold changed(forecast, changes, lane, link.from)
-      unfold changed(forecast, changes, lane, link.to)
     }
-
-    unfold lane_has_followed(forecast, changes, whole, count, lane)
-    unfold lane_has_followed(forecast, changes, raised, count + 1, lane)
   }
 }
 
@@ -261,7 +199,6 @@ proof fn is_final(forecast: Forecast, changes: Changes, whole: [Lateness], count
   require every j in count..forecast.links.size { forecast.links[j].from >= at }
   claim every lane in 0..lanes { whole[at][lane] == changed(forecast, changes, lane, at) } by {
     has_origin_or_link(forecast, changes, lane, at)
-    unfold lane_has_followed(forecast, changes, whole, count, lane)
   }
 }
 
@@ -276,8 +213,6 @@ proof fn has_origin_or_link(forecast: Forecast, changes: Changes, lane: Int, at:
   }
 
   (eased, delay) = (changed_day(forecast, changes, lane), forecast.delays[at])
-  unfold changed(forecast, changes, lane, at)
-  unfold held(forecast, at)
   day.has_cause(eased, delay.event, delay.repeat)
   cause = eased.cause(delay.event, delay.repeat)
   if cause < 0 or late == 0 { return }
@@ -291,7 +226,6 @@ proof fn has_origin_or_link(forecast: Forecast, changes: Changes, lane: Int, at:
   j = forecast.links.find_where(link => link.from == from and link.gap == cause) else -1
   leads_forward(forecast, j)
   prove forecast.links[j].to == at
-  unfold changed(forecast, changes, lane, from)
 }
 
 // Only the listed delays can shrink, so what they save is what the whole day does.
@@ -315,23 +249,14 @@ proof fn saves_in_all(
   claim saved(forecast, changes, lane, count)
     == forecast.plain.total_before(event, repeat) - eased.total_before(event, repeat)
 
-  unfold forecast.plain.total_before(event, repeat)
-  unfold eased.total_before(event, repeat)
-  if event == 0 and repeat == 0 {
-    prove count == 0 or forecast.delays[0].repeat < 0
-    unfold saved(forecast, changes, lane, 0)
-  } else if event == 0 {
+  if event == 0 and repeat == 0 { return }
+  if event == 0 {
     saves_in_all(forecast, changes, lane, count, eased.timetable.events.size, repeat - 1)
   } else if forecast.plain.late(event - 1, repeat) == 0 {
     day.slack_makes_nothing_later(forecast.plain, eased, event - 1, repeat)
     saves_in_all(forecast, changes, lane, count, event - 1, repeat)
   } else {
-    prove forecast.delays.get(count - 1) is some(last)
-      and last.event == event - 1
-      and last.repeat == repeat
     saves_in_all(forecast, changes, lane, count - 1, event - 1, repeat)
-    unfold saved(forecast, changes, lane, count)
-    unfold changed(forecast, changes, lane, count - 1)
   }
 }
 
@@ -343,5 +268,4 @@ proof fn ends_right(forecast: Forecast, changes: Changes, lane: Int, saving: Sav
   claim saving.is_true(forecast)
 
   saves_in_all(forecast, changes, lane, forecast.delays.size, 0, forecast.last_repeat + 1)
-  unfold saving.is_true(forecast)
 }

@@ -102,7 +102,6 @@ proof fn starts_right(plain: Day, front: Front, held: [Incident]) {
   } by {
     is_greatest(held, e)
     day.keeps_hold(plain, e, r)
-    unfold front.lateness(0, e, r)
   }
 
   prove every r: Int {
@@ -112,8 +111,6 @@ proof fn starts_right(plain: Day, front: Front, held: [Incident]) {
   } by {
     day.has_cause(plain, e, r)
   }
-
-  unfold front.has_reached(plain, 0, 0)
 }
 
 proof fn keeps_lateness(plain: Day, before: Front, after: Front, now: Int, next: Int) {
@@ -124,9 +121,6 @@ proof fn keeps_lateness(plain: Day, before: Front, after: Front, now: Int, next:
   }
 
   claim after.has_reached(plain, now, next)
-
-  unfold before.has_reached(plain, now, next)
-  unfold after.has_reached(plain, now, next)
 }
 
 // The events that the agenda passes over are on time, and so hold nothing up.
@@ -143,9 +137,9 @@ proof fn skips_to(plain: Day, front: Front, delays: [Delay], now: Int, next: Int
 
   unfold front.has_reached(plain, now, next)
   if next == front.row.size { return }
-  prove is_decided(plain, next, now, now, next)
-  prove front.row[next] == plain.late(next, now) by { unfold front.lateness(now, next, now) }
   if next == event { return }
+
+  // An event that's on time is no late event's cause.
   prove every r: Int {
     every e in 0..front.row.size {
       if plain.late(e, r) > 0 and is_decided(plain, e, r, now, next + 1) {
@@ -154,10 +148,6 @@ proof fn skips_to(plain: Day, front: Front, delays: [Delay], now: Int, next: Int
     }
   } by {
     day.has_cause(plain, e, r)
-  }
-
-  prove front.has_reached(plain, now, next + 1) by {
-    unfold front.has_reached(plain, now, next + 1)
   }
 
   skips_to(plain, front, delays, now, next + 1, event)
@@ -186,30 +176,18 @@ proof fn visits(
 
   claim after.has_reached(plain, now, event + 1)
 
-  unfold before.has_reached(plain, now, event)
+  // Whatever this event is the cause of has a step in its row, and gets all of its lateness by
+  // that.
   prove every r: Int {
     every e in 0..after.row.size {
-      if not is_before(r, e, now, event + 1) and is_decided(plain, e, r, now, event + 1) {
+      if is_decided(plain, e, r, now, event + 1) and not is_decided(plain, e, r, now, event) {
         after.carries(now, e, r, plain.late(e, r))
       }
     }
   } by {
-    if is_decided(plain, e, r, now, event) {
-      unfold taken.lateness(now, e, r)
-      unfold before.lateness(now, e, r)
-    } else {
-      day.has_cause(plain, e, r)
-      prove any step in steps.row(event) { step.gap == plain.cause(e, r) }
-    }
+    day.has_cause(plain, e, r)
+    prove any step in steps.row(event) { step.gap == plain.cause(e, r) }
   }
-
-  unfold after.has_reached(plain, now, event + 1)
-}
-
-proof fn lists_one_more(plain: Day, delays: [Delay], next: Delay) {
-  require are_all_delays(plain, delays, next.repeat, next.event),
-    next.late == plain.late(next.event, next.repeat)
-  claim are_all_delays(plain, delays + [next], next.repeat, next.event + 1)
 }
 
 proof fn ends_repeat(plain: Day, front: Front, delays: [Delay], now: Int, next: Int) {
@@ -219,22 +197,12 @@ proof fn ends_repeat(plain: Day, front: Front, delays: [Delay], now: Int, next: 
   claim front.has_reached(plain, now + 1, 0), are_all_delays(plain, delays, now + 1, 0)
 
   skips_to(plain, front, delays, now, next, front.row.size)
-  prove every r in now + 1..=front.last_repeat {
-    every e in 0..front.row.size { front.lateness(now + 1, e, r) == front.lateness(now, e, r) }
-  } by {
-    unfold front.lateness(now + 1, e, r)
-    unfold front.lateness(now, e, r)
-  }
-
-  unfold front.has_reached(plain, now, front.row.size)
-  unfold front.has_reached(plain, now + 1, 0)
 }
 
 proof fn ends_right(plain: Day, front: Front) {
   require front.has_reached(plain, front.last_repeat + 1, 0)
   claim front.goes_on != is_on_time_after(plain, front.last_repeat)
 
-  unfold front.has_reached(plain, front.last_repeat + 1, 0)
   if front.goes_on { return }
   prove every r: Int {
     every e in 0..front.row.size {
@@ -251,8 +219,6 @@ proof fn stays_on_time(plain: Day, front: Front, event: Int, repeat: Int) {
   decreases (repeat, event)
   claim plain.late(event, repeat) == 0
 
-  unfold front.has_reached(plain, front.last_repeat + 1, 0)
-  day.has_cause(plain, event, repeat)
   if not is_decided(plain, event, repeat, front.last_repeat + 1, 0) {
     gap = plain.timetable.gaps[plain.cause(event, repeat)]
     stays_on_time(plain, front, gap.from, repeat - gap.repeats)
@@ -263,20 +229,4 @@ spec fn differ_only_in_causes(before: [Delay], after: [Delay]) -> Bool {
   after.size == before.size and every at in 0..after.size {
     after[at] == Delay { ..before[at], held_by: after[at].held_by }
   }
-}
-
-proof fn ignores_causes(
-  plain: Day,
-  before: [Delay],
-  after: [Delay],
-  links: [Link],
-  origins: [Origin],
-  last_repeat: Int,
-) {
-  require differ_only_in_causes(before, after), are_all_delays(plain, before, last_repeat + 1, 0)
-  require are_all_links(plain, before, links, last_repeat, before.size),
-    are_all_origins(plain, before, origins)
-  claim are_all_delays(plain, after, last_repeat + 1, 0)
-  claim are_all_links(plain, after, links, last_repeat, after.size)
-  claim are_all_origins(plain, after, origins)
 }

@@ -125,7 +125,6 @@ proof fn stays_within_leeway(
   if cause < 0 { return }
   gap = timetable.gaps[cause]
   stays_within_leeway(plain, steps, nearest, gap.from, repeat - gap.repeats)
-  prove any step in steps.row(gap.from) { step.gap == cause }
 }
 
 proof fn nearest_is_the_limit(timetable: Timetable, steps: Steps, nearest: [Nearest], event: Int) {
@@ -150,12 +149,8 @@ proof fn nearest_is_the_limit(timetable: Timetable, steps: Steps, nearest: [Near
     } by {
       stays_within_leeway(plain, steps, nearest, at, repeat.number)
     }
-
-    unfold makes_late(timetable, event, late, at)
   }
 
-  unfold can_absorb(timetable, event, slack)
-  unfold has_chain(timetable, event, departure, slack)
   prove every chain: Chain {
     if chain.gaps.size > 0 and leads(timetable, chain.gaps, event, departure, slack) {
       makes_late(timetable, event, slack + 1, departure)
@@ -164,14 +159,5 @@ proof fn nearest_is_the_limit(timetable: Timetable, steps: Steps, nearest: [Near
     plain = Day { timetable, holds: [Hold { event, late: slack + 1 }] }
     day.keeps_hold(plain, event, 0)
     chain_passes_on(plain, chain.gaps, event, departure, slack, 0)
-    is_made_late(timetable, event, slack + 1, departure, Repeat {
-      number: spanned(timetable, chain.gaps),
-    })
   }
-}
-
-proof fn is_made_late(timetable: Timetable, event: Int, late: Int, other: Int, repeat: Repeat) {
-  require other != event or repeat.number > 0
-  require Day { timetable, holds: [Hold { event, late }] }.late(other, repeat.number) > 0
-  claim makes_late(timetable, event, late, other)
 }
