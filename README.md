@@ -57,11 +57,22 @@ The products are with a sparse table, which has an entry for each gap, so memory
 
 ## What's proved, and what's only tested
 
-Proved:
-- Once it's been read, a timetable is rejected for its gaps exactly when it breaks one, and the rejection holds every broken gap and no other.
-- A predicted time is never before the scheduled time that's listed beside it.
-- No loop has less slack for each repeat than the figures found for the tightest loop. That the gaps listed form a loop with those figures is only tested.
+The rules are numbered as in NOTES.md. "Working through the events one by one" is defined in src/day.stet, in clock times and from the timetable's own gaps.
 
-Checked on every run of `delay`: the lateness that the matrix products predict equals an event-by-event calculation. If it didn't, the program would stop and print no forecast. Both read the same table of gaps, and building that is only tested.
+| Rule | Proved, for every timetable | Where the proof stops, and tests take over |
+|-|-|-|
+| All | Putting an accepted timetable in running order keeps just the events and gaps that were read. | Reading the file and the command line |
+| 1 | A forecast has each late event once and no other, with the lateness that working through the events one by one gives. It says that the timetable recovers just when no later repeat is late. | "Held up by", and the figures under the table |
+| 2 | On a delay's line, the bytes for "Scheduled", "Predicted" and "Late" spell its scheduled time, that time plus its lateness, and its lateness, which is more than 0. | Sorting the lines, finishing each after the event's name, and printing them |
+| 3 | A timetable is rejected for its gaps exactly when it breaks one, and the rejection holds every broken gap and no other. | The messages, and that it's otherwise rejected only if events really wait for each other |
+| 4 | Every departure gets a margin. Up to what it absorbs makes no other departure late, nor itself in a later repeat, and one second more makes the named departure late. "any" means at least 2^30 seconds. The bytes for a limit spell its length and that name. | "Returns above" and "reaches", the rest of each line, and sorting and printing the lines |
+| 5 | A loop is found just when the timetable has one. Its gaps are the timetable's and form a loop, its slack and repeats are theirs, and no loop has less slack for each repeat. | Its table, and the sentences under it |
+| 6 | Each saving is for a real gap, and is just what departures' total lateness falls by, in the repeats that are followed, if that gap's minimum is shortened by `--slack`, or to 0. | That those listed are the ten best, in order, and their table |
 
-Only tested, against separate plain calculations on generated timetables: the vector code, the forecasts, each departure's figures in the report, the savings from more slack, the table of chains, and the layout of the long tables. Splitting lines and reading times are compared with plain versions too. The rest of reading the file and wording the output is tested by examples.
+The proofs are about the answers of runs that finish. That the program doesn't crash or run for ever is only tested, and so is that each command passes on the options that it was given.
+
+Of the vector products, the replay behind rule 6 is proved, and so is the one that takes a band of `chains` through one repeat. The table of chains as a whole is only tested, as are the products behind "Returns above" and "reaches".
+
+Checked on every run of `delay`, as well as proved: while it finds what holds each event up, it works out each lateness again. If the two differed, it would stop and print no forecast.
+
+The tests compare the forecasts, the report's figures, the savings, the table of chains and the layout of the long tables with separate plain calculations, on generated timetables. Splitting lines and reading times are compared with plain versions too. test/network.py tries all six rules on the built program with a network of 24 routes, against calculations from the file as it's written. The rest of reading the file and wording the output is tested by examples.
