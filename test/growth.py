@@ -3,6 +3,7 @@
 
 It compares processor time at two sizes, so the machine's speed doesn't matter.
 """
+import itertools
 import os
 import random
 import resource
@@ -65,6 +66,28 @@ def linked_routes(routes):
     return lines
 
 
+def winding(strides, seed):
+    """Draws a shape of timetable whose tightest chains cross a repeat at every event."""
+    rng = random.Random(seed)
+    least_slack, has_shortcuts = rng.randint(0, 2), rng.random() < 0.3
+
+    def timetable(size):
+        lines = ["repeat 24h"] + [f"depart e{event} 6:00" for event in range(size)]
+        for event in range(size):
+            # Going further in one gap has more slack than going an event at a time.
+            for stride in range(1, strides + 1):
+                minimum = 24 * HOUR - least_slack * stride - (stride - 1) ** 2
+                lines.append(f"gap e{event} e{(event - stride) % size} {minimum}s +1")
+            if has_shortcuts:
+                lines.append(f"gap e{event} e{rng.randrange(size)} 0s +1")
+        return lines
+
+    return timetable
+
+
 # The smaller size is past where the products settle quickly, so that like is compared with like.
 results = [grows_slowly("linked routes", linked_routes, 60, 3)]
+for seed, (strides, late) in enumerate(itertools.product([2, 4, 6], ["5m", "168h"])):
+    title = f"{strides} strides, {late} late"
+    results.append(grows_slowly(title, winding(strides, seed), 700, 6, "--late", late))
 assert all(results), "the time grows faster than events times gaps"
