@@ -53,7 +53,7 @@ These are for a made-up network on four cores, with the output saved in a file. 
 
 To time a build, run `python3 bench/times.py 24 "" tmp/trams`.
 
-The products are with a sparse table, which has an entry for each gap, so memory grows with the number of events and gaps, and for `delay` with the number of late events too. The time of `report` and `chains` grows with events times gaps. `report` is slower if its tightest chains wind through thousands of repeats: a timetable of 3,000 events that was built to do that takes up to 4 s.
+The products are with a sparse table, which has an entry for each gap, so memory grows with the number of events and gaps, and for `delay` with the number of late events too. The time of `report` and `chains` grows with events times gaps. Where the tightest chains wind through scores of repeats, `report` follows them one departure at a time, which is slower: 200 routes that each pass their drivers on to the next take 8 s, and 8,000 events that were built to be slow take 4 s.
 
 ## What's proved, and what's only tested
 
@@ -71,8 +71,8 @@ The rules are numbered as in NOTES.md. "Working through the events one by one" i
 
 The proofs are about the answers of runs that finish. That the program doesn't crash or run for ever is only tested, and so is that each command passes on the options that it was given.
 
-Of the vector products, the replay behind rule 6 is proved, and so is the one that takes a band of `chains` through one repeat. The table of chains as a whole is only tested, as are the products behind "Returns above" and "reaches".
+Of the vector products, the replay behind rule 6 is proved, and so is the one that takes a band of `chains` through one repeat. The table of chains as a whole is only tested, as are the products and searches behind "Returns above" and "reaches".
 
 Checked on every run of `delay`, as well as proved: while it finds what holds each event up, it works out each lateness again. If the two differed, it would stop and print no forecast.
 
-The tests compare the forecasts, the report's figures, the savings, the table of chains and the layout of the long tables with separate plain calculations, on generated timetables. Splitting lines and reading times are compared with plain versions too. test/network.py tries all six rules on the built program with a network of 24 routes, against calculations from the file as it's written. The rest of reading the file and wording the output is tested by examples.
+The tests compare the forecasts, the report's figures, the savings, the table of chains and the layout of the long tables with separate plain calculations, on generated timetables. Splitting lines and reading times are compared with plain versions too. test/network.py tries all six rules on the built program with a network of 24 routes, against calculations from the file as it's written, and test/growth.py checks how the time of `report` grows. The rest of reading the file and wording the output is tested by examples.

@@ -22,6 +22,9 @@ pub inline fn Agenda.add(edit self, event: Size) {
   @words[event / 64] |= u64(1) << (event % 64)
 }
 
+// How many steps it takes to look right through it.
+pub inline fn Agenda.scan_cost(self) -> Size { @words.size }
+
 // Removes and returns the first event from `start` on.
 pub inline fn Agenda.take_next(edit self, start: Size) -> Size? {
   claim if result is some(event) { event >= start and (old self).has(event) }

@@ -1,9 +1,11 @@
 // Counts the departures that are ever held up when each departure is late.
 //
 // Each departure has a vector lane, and its row is multiplied by the sparse table of steps until
-// nothing changes. A chain is dropped once its slack has absorbed the lateness.
+// nothing changes, or else left to a search. A chain is dropped once its slack has absorbed the
+// lateness.
 import ./agenda { Agenda }
-import ./maxplus { Lanes, Weight, lanes, no_chains }
+import ./maxplus { Lanes, Weight, joined, lanes, no_chains }
+import ./search { Search }
 import ./steps { Steps }
 import ./times { Seconds }
 import ./timetable { Timetable }
@@ -12,8 +14,14 @@ import ./timetable { Timetable }
 const jobs = 16
 const min_job_size = 16 * lanes
 
-// Returns a count for each event, which is 0 for an arrival.
-pub fn counts(timetable: Timetable, steps: Steps, late: Seconds) -> List<u32> {
+// Returns a count for each event, which is 0 for an arrival. `max_passes` never changes the answer.
+pub fn counts(
+  timetable: Timetable,
+  steps: Steps,
+  late: Seconds,
+  max_passes: Size = search.max_passes,
+) -> List<u32> {
+  max_work = max_passes * (timetable.events.size + timetable.gaps.size)
   departures = along_chains(timetable, steps)
   job_size = max(departures.size.ceil_div(jobs).round_up(lanes), min_job_size)
   var found = List.filled(departures.size, u32(0))
@@ -21,8 +29,13 @@ pub fn counts(timetable: Timetable, steps: Steps, late: Seconds) -> List<u32> {
     var spread = Spread(steps.events(), late)
     for at in 0..part.size by lanes {
       size = min(lanes, part.size - at)
-      spread.follow(steps, departures[start + at..start + at + size])
-      part[at..at + size].copy_from(spread.take_counts(timetable)[..size])
+      origins = departures[start + at..start + at + size]
+      if spread.follow(steps, origins, max_work) {
+        part[at..at + size].copy_from(spread.take_counts(timetable)[..size])
+      } else {
+        part[at..at + size].copy_from(search_counts(timetable, steps, origins, late))
+        spread = Spread(steps.events(), late)
+      }
     }
   })
 
@@ -48,6 +61,23 @@ fn along_chains(timetable: Timetable, steps: Steps) -> List<u32> {
   departures
 }
 
+fn search_counts(timetable: Timetable, steps: Steps, origins: [u32], late: Seconds) -> List<u32> {
+  var onward = Search(steps.events())
+  origins.map(origin => {
+    var held_up: u32 = 0
+    onward.clear()
+    for step in steps.leaving(origin) { onward.offer(step.to, step.weight) }
+    while onward.take_next_above(i32(-late)) is some(chain) {
+      if timetable.is_departure(chain.to) { held_up += 1 }
+      for step in steps.leaving(chain.to) {
+        onward.offer(step.to, joined(chain.weight, step.weight))
+      }
+    }
+
+    held_up
+  })
+}
+
 // A band of rows, with columns only for the events that have been reached.
 type Spread {
   absorbed: Weight,      // a chain that's this light passes no lateness on
@@ -68,7 +98,8 @@ fn Spread.new(events: Size, late: Seconds) -> Spread {
   }
 }
 
-simd fn Spread.follow(edit self, steps: Steps, origins: [u32]) {
+// Returns false, with the band unfinished, if it would take more than `max_work` steps.
+simd fn Spread.follow(edit self, steps: Steps, origins: [u32], max_work: Int) -> Bool {
   for lane, origin in origins {
     var start = no_chains
     start[lane] = 0
@@ -76,11 +107,15 @@ simd fn Spread.follow(edit self, steps: Steps, origins: [u32]) {
   }
 
   // Each time round the events follows the chains through one more repeat.
-  var visited: Size = 0
+  var visited: Size = 0, work = 0
   while (@agenda.take_next(visited) else @agenda.take_next(0)) is some(event) {
+    work += 1 + steps.leaving(event).size + if event <= visited { @agenda.scan_cost() } else { 0 }
+    if work > max_work { return false }
     visited = event
     @pass_on(steps, event, copy @columns[@column_of[event]])
   }
+
+  true
 }
 
 inline fn Spread.pass_on(edit self, steps: Steps, event: Size, weights: Lanes) {
