@@ -21,7 +21,7 @@ pub fn parse(take text: Text, piece_size: Size = 32 * 1024) -> Draft {
   // Threads may come upon mistakes in any order, so the one to report is looked for afresh.
   (period, events, gaps) = parse_in_pieces(text, piece_size) catch _ {
     find_first_mistake(text)
-    fail NoPeriod {}
+    panic("the pieces are only refused if the text has a mistake")
   }
 
   Draft { period, events, gaps, text }
@@ -100,7 +100,8 @@ fn parse_all_but_gaps(text: Str, span: Span) -> Piece {
   piece
 }
 
-// Fails with the first mistake in the text, if it has one. Those in a gap's words come last.
+// Fails with the first mistake in the text, if it has one. Those in a gap's words come after the
+// others, and a missing repeat line comes last.
 fn find_first_mistake(text: Str) {
   var has_period = false, names = Set<List<u8>>(), line = Line(text, first_line_start(text), 0)
   while line.next_start < text.size {
@@ -130,6 +131,8 @@ fn find_first_mistake(text: Str) {
       _ = parse_gap(line, name => if names.has(name) { u32(0) } else { none })
     }
   }
+
+  if not has_period { fail NoPeriod {} }
 }
 
 type Keyword = gap | repeat | event(Kind) | blank

@@ -53,9 +53,11 @@ test "pieces of any size give the same draft, and are refused just when there's 
 }
 
 fn check_pieces(input: Str, piece_size: Size) {
-  find_first_mistake(input) catch _ {
-    expect parse(input, piece_size) fails Mistake { .. }
-    return
+  find_first_mistake(input) catch e {
+    if e is Mistake(_) {
+      expect parse(input, piece_size) fails Mistake { .. }
+      return
+    }
   }
 
   if not input.lines().any(line => line.words().first() == "repeat") {
