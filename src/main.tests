@@ -185,11 +185,29 @@ test "an incident has to name an event, and can't make it early" with scenarios 
   })
 }
 
+test "an incident's event may have = in its name, or begin with - after --" with scenarios {
+  name = each("a=1m", "-a")
+  with_tool(() => {
+    expect run_command("delay - -- {name}=2m", input: "repeat 1h\ndepart {name} 9:00").stdout
+      .contains("09:00:00   09:02:00     2m  {name} ")
+  })
+}
+
 test "--slack can't shorten a gap by more than its minimum" with scenarios {
   with_tool(() => {
     expect run_command("delay shuttle in=3m --for 10m --slack 5m").stdout.ends_with("""
       Saves  Shorter by  Gap
          2m          2m  in -> out (turn the tram)
+
+      """)
+  })
+}
+
+test "a saving gives the seconds that it takes off" with scenarios {
+  with_tool(() => {
+    expect run_command("delay shuttle in=3m --for 10m --slack 20s").stdout.ends_with("""
+      Saves  Shorter by  Gap
+        20s         20s  in -> out (turn the tram)
 
       """)
   })
