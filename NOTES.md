@@ -5,6 +5,9 @@
 - **Which loop is "tightest"?** We take the one with the least slack for each repeat that it spans, since that one sheds lateness slowest and sets the shortest workable period. The loop with the least slack in total may be another.
 - **May two events wait for each other, with gaps of zero?** That breaks no gap, but neither event could go first, so we reject it and name the events.
 - **Do the tables that "SIMD multiplies" have to be dense?** We take it that they don't. `chains` and `report` multiply bands of a table, in vector lanes, by the sparse table of gaps. A forecast is a single row, so `delay` uses lanes only to try more slack in many gaps at once.
+- **Should the output give every gap's line number?** We name a gap by its events and its reason, and give its line only if it has no reason. So two gaps with the same events and reason look alike, and you can't tell which of them a saving is for.
+- **Should advice cover gaps that only help together?** We shorten one gap at a time. If two hold an event up equally, as when a line is written twice, neither is listed, though shortening both might save the most.
+- **Is the CSV of `chains` for a spreadsheet?** We take it to be for programs, and write names as they are. A spreadsheet may take a name such as `5-1` for a date, or run one that begins with `=` as a formula. Marking those would change the names that programs read.
 
 ## Rules that must always hold
 1. A predicted delay is the same, to the second, as I'd get by working through the events one by one.
@@ -18,6 +21,7 @@
 - No event happens before its scheduled time, so a tram that could arrive early is counted as on time.
 - Everything before the first repeat ran on time.
 - If `delay` is given the same event twice, the greater lateness counts.
+- An incident whose event's name begins with `-` has to come after `--`.
 - Hours go on past 24, so 25:10:00 is ten past one on the next morning.
 - Events needn't all fall within one period, but a gap can't lead to an earlier repeat.
 - Lines may come in any order, names are case-sensitive, and two events may have several gaps.

@@ -39,7 +39,7 @@ Lengths are whole seconds, written like `90s` or `1h4m30s`. Lengths and times go
 
 **`trams chains FILE [--repeats 1]`** prints a CSV table of the longest chain of required time, in seconds, from each event (a row) to each event (a column) that many repeats later, up to a week. A blank means that there's no chain.
 
-The exit code is 1 for a rejected timetable, 2 for a wrong argument or a file that can't be read, and 3 if output was lost.
+The exit code is 1 for a rejected timetable, 2 for a wrong argument or a file that can't be read, 3 if output was lost, and 141 if its reader stopped early, as `head` does.
 
 ## Size
 
@@ -53,7 +53,7 @@ These are for a made-up network on four cores, with the output saved in a file. 
 
 To time a build, run `python3 bench/times.py 24 "" tmp/trams`.
 
-The products are with a sparse table, which has an entry for each gap, so memory grows with the number of events and gaps, and for `delay` with the number of late events too. The time of `report` and `chains` grows with events times gaps. Where the tightest chains wind through scores of repeats, `report` follows them one departure at a time, which is slower: 200 routes that each pass their drivers on to the next take 8 s, and 8,000 events that were built to be slow take 4 s.
+The products are with a sparse table, which has an entry for each gap, so memory grows with the number of events and gaps, and for `delay` with the number of late events too. The time of `report` and `chains` grows with events times gaps. That of `delay` can grow with late events times gaps, if it has to try slack in most of them. Where the tightest chains wind through scores of repeats, `report` follows them one departure at a time, which is slower: 200 routes that each pass their drivers on to the next take 8 s, and 8,000 events that were built to be slow take 4 s.
 
 ## What's proved, and what's only tested
 
