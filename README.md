@@ -16,6 +16,7 @@ Shows how a late tram delays others through shared vehicles, crews and track, an
 
 - `repeat` says how often the whole timetable repeats.
 - `depart` and `arrive` name an event, and give its time in the first repeat, as `9:00` or `9:00:30`. A name is one word, without `"` or `#`.
+- `fixed` after a time, as in `depart out 9:00 fixed`, says that it's never to be moved. The event can still run late.
 - `gap A B 2m` says that B can't happen until 2 minutes after A. With `+1`, it's the B of the next repeat, with `+2` the one after, and so on. The reason in quotes is optional.
 
 Lengths are whole seconds, written like `90s` or `1h4m30s`. Lengths and times go up to a week. A gap's *slack* is the time that the timetable leaves between its events, less its minimum.

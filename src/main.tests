@@ -317,3 +317,11 @@ test "chains prints the required time between every two events" with scenarios {
       == refused(2, "--repeats can't look more than 168h ahead")
   })
 }
+
+test "fixed times make no difference to the commands that move nothing" with scenarios {
+  command = each("check -", "report -", "chains -", "delay - out=3m")
+  fixed = shuttle.replace("9:00", "9:00 fixed").replace("9:08", "9:08 fixed")
+  with_tool(() => {
+    expect run_command(command, input: fixed) == run_command(command, input: shuttle)
+  })
+}

@@ -155,14 +155,15 @@ fn parse_period(line: Line) -> Period {
 }
 
 fn parse_event(line: Line, kind: Kind) -> Event {
-  if line.word_count != 3 {
+  is_fixed = line.word_count == 4 and line.word(3) == "fixed"
+  if line.word_count != 3 and not is_fixed {
     fail line.mistake("expected a line such as: {line.shown(0)} NAME 14:05")
   }
 
   time = times.parse_clock(line.word(2))
     else fail line.mistake("{line.shown(2)} isn't a time such as 14:05 or 14:05:30, up to 168:00")
 
-  Event { name: line.words[1], kind, time: i32(time) }
+  Event { name: line.words[1], kind, is_fixed, time: i32(time) }
 }
 
 inline fn parse_gap(line: Line, find: fn([u8]) -> u32?) -> Gap {

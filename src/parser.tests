@@ -78,3 +78,12 @@ test "an indented line isn't lost" {
   expect draft.events.size == 1
   expect draft.gaps == [Gap { from: 0, to: 0, minimum: 60, repeats: 1, line: 3 }]
 }
+
+test "a time is fixed just when the word comes after it" {
+  draft = parse("repeat 1h\ndepart a 9:00 fixed# train\narrive b 9:05\tfixed\r\ndepart fixed 9:10")
+  expect draft.events.map(event => event.is_fixed) == [true, true, false]
+}
+
+expect mistake_in("arrive b 9:05 Fixed") == "3: expected a line such as: arrive NAME 14:05"
+expect mistake_in("arrive b fixed 9:05") == "3: expected a line such as: arrive NAME 14:05"
+expect mistake_in("arrive b 9:05 fixed fixed") == "3: expected a line such as: arrive NAME 14:05"

@@ -15,8 +15,9 @@ pub data Span { start: Size = 0, end: Size = 0 } where start <= end
 // Seconds or Repeats, in half the space.
 pub type Narrow = i32 where 0 <= it <= times.max_seconds
 
-// `time` is when the event is scheduled in the first repeat.
-pub data Event { name: Span = Span {}, kind: Kind, time: Narrow }
+// `time` is when the event is scheduled in the first repeat. A fixed time is never moved, though
+// its event can still run late.
+pub data Event { name: Span = Span {}, kind: Kind, is_fixed: Bool = false, time: Narrow }
 
 // Event `to`, that many `repeats` later, can't happen until `minimum` after event `from`.
 pub data Gap {
