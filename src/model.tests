@@ -143,3 +143,47 @@ pub fn closure(size: Size, steps: [(Int, Int, Int)]) -> List<List<Int>> {
 
   chains
 }
+
+// A draft with a few fixed times, which is near 0:00, near 168:00 or far from both.
+pub fn any_movable_draft(scale: Scale, seed: u64) -> Draft {
+  var draft = any_draft(scale, seed), rng = random.new(~seed)
+  start = [0, 30_000, 30_000, 168 * 3600 - 330][rng.below(4)]
+  events = draft.events.map(event => Event {
+    ..event,
+    time: i32(event.time + start),
+    is_fixed: rng.below(8) == 0,
+  })
+
+  Draft { ..draft, events }
+}
+
+// Each event's shift after some moves, or none if they can't be made. It narrows the times that
+// each event could have until no gap rules out any more, and then takes the nearest to its own.
+pub fn shifts_after(draft: Draft, asked: [(Int, Int)]) -> List<Int>? {
+  var earliest = draft.events.map(event => if event.is_fixed { Int(event.time) } else { 0 })
+  var latest = draft.events.map(event => if event.is_fixed { Int(event.time) } else { 168 * 3600 })
+  for (event, shift) in asked {
+    earliest[event] = max(earliest[event], draft.events[event].time + shift)
+    latest[event] = min(latest[event], draft.events[event].time + shift)
+  }
+
+  loop {
+    was = (copy earliest, copy latest)
+    for gap in draft.gaps {
+      apart = gap.minimum - gap.repeats * draft.period
+      earliest[gap.to] = max(earliest[gap.to], earliest[gap.from] + apart)
+      latest[gap.from] = min(latest[gap.from], latest[gap.to] - apart)
+    }
+
+    for event, time in earliest {
+      if time > latest[event] { return none }
+    }
+
+    if (earliest, latest) == was { break }
+  }
+
+  List.filled_by(draft.events.size, event => {
+    time = Int(draft.events[event].time)
+    time.clamp(earliest[event], latest[event]) - time
+  })
+}
