@@ -40,7 +40,9 @@ Lengths are whole seconds, written like `90s` or `1h4m30s`. Lengths and times go
 
 **`trams chains FILE [--repeats 1]`** prints a CSV table of the longest chain of required time, in seconds, from each event (a row) to each event (a column) that many repeats later, up to a week. A blank means that there's no chain.
 
-The exit code is 1 for a rejected timetable, 2 for a wrong argument or a file that can't be read, 3 if output was lost, and 141 if its reader stopped early, as `head` does.
+**`trams move FILE EVENT=+2m EVENT=-30s...`** moves each of those events later or earlier by exactly that much, in every repeat, and `+0s` holds one still. Every other event moves as little as keeps every gap. It prints the file as it was, except that each time that moved is written like `09:02:00`. It refuses, and names the events, if two named or fixed times conflict, if a fixed time is to be moved, or if a time would fall before 0:00 or after 168:00.
+
+The exit code is 1 for a rejected timetable or a refused move, 2 for a wrong argument or a file that can't be read, 3 if output was lost, and 141 if its reader stopped early, as `head` does.
 
 ## Size
 

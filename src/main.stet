@@ -8,6 +8,7 @@ import ./chains_csv
 import ./forecast { Forecast, Incident }
 import ./loops
 import ./margins
+import ./moves { Move, Shift, Ties }
 import ./rejection { Rejection }
 import ./render
 import ./times { Seconds }
@@ -22,6 +23,9 @@ type Command =
   | delay(timetable: cli.FileOrDash, incidents: Holdups, DelayOptions)
   // print the longest chain between every two events, as CSV in seconds
   | chains(timetable: cli.FileOrDash, ChainsOptions)
+  // print the timetable after moves, each as EVENT=+2m or EVENT=-30s, keeping every gap and fixed
+  // time
+  | move(timetable: cli.FileOrDash, moves: TypedMoves)
 
 data ReportOptions {
   // count the departures that this much lateness reaches
@@ -68,6 +72,28 @@ Holdup is FromText {
   fn read(text: Str) -> Holdup? {
     (name, late) = text.cut_last('=')
     Holdup { name, late: Length { seconds: try times.parse_length(try late) } }
+  }
+}
+
+// A move as it's typed, before its event is looked up.
+data TypedMove { name: Text, shift: Shift }
+type TypedMoves = List<TypedMove> where it.size > 0
+
+TypedMove is Shown {
+  fn text(self) -> Text { render.move_text(@name, @shift) }
+}
+
+TypedMove is FromText {
+  misfit = "must be an event and a length with a sign, such as 5-uni=+2m or 5-uni=-30s, up to 168h"
+  fn read(text: Str) -> TypedMove? {
+    (name, some(signed)) = text.cut_last('=') else return none
+    sign = match try signed.get(0) {
+      '+' => 1
+      '-' => -1
+      else => return none
+    }
+
+    TypedMove { name, shift: i32(sign * (try times.parse_length(signed[1..]))) }
   }
 }
 
@@ -118,10 +144,13 @@ fn report(timetable: Timetable, options: ReportOptions) {
   })
 }
 
+fn find_event(timetable: Timetable, name: Str) -> Size {
+  timetable.find(name) else fail BadRequest { message: "there's no event {name}" }
+}
+
 fn delay(timetable: Timetable, holdups: [Holdup], options: DelayOptions) {
   incidents = holdups.map(holdup => Incident {
-    event: timetable.find(holdup.name)
-      else fail BadRequest { message: "there's no event {holdup.name}" },
+    event: find_event(timetable, holdup.name),
     late: holdup.late.seconds,
   })
 
@@ -144,12 +173,31 @@ fn print_chains(timetable: Timetable, options: ChainsOptions) {
   with_output(() => chains_csv.write(timetable, options.repeats, print))
 }
 
+fn make_moves(timetable: Timetable, typed: [TypedMove]) {
+  var asked = List<Move>()
+  for move in typed {
+    event = find_event(timetable, move.name)
+    if asked.any(earlier => earlier.event == event) {
+      fail BadRequest { message: "{move.name} is named twice" }
+    }
+
+    asked.push(Move { event, shift: move.shift })
+  }
+
+  shifts = moves.least_shifts(timetable, Ties(timetable), asked) catch refusal {
+    fail Rejection { messages: render.refusal(timetable, refusal) }
+  }
+
+  with_output(() => print(render.moved_file(timetable, shifts)))
+}
+
 fn run(command: Command) {
   match command {
     :check(file) => check(load(file))
     :report(file, options) => report(load(file), options)
     :delay(file, holdups, options) => delay(load(file), holdups, options)
     :chains(file, options) => print_chains(load(file), options)
+    :move(file, typed) => make_moves(load(file), typed)
   }
 }
 

@@ -37,7 +37,7 @@ test "check accepts a sound timetable" with scenarios {
 }
 
 test "every command names the events of every broken gap" with scenarios {
-  command = each("check broken", "report -", "chains -", "delay - out=1m")
+  command = each("check broken", "report -", "chains -", "delay - out=1m", "move - in=+1s")
   input = shuttle.replace("7m", "8m1s") + "\ngap in out 0s"
   with_tool(() => {
     write_file("broken", input)
@@ -323,5 +323,108 @@ test "fixed times make no difference to the commands that move nothing" with sce
   fixed = shuttle.replace("9:00", "9:00 fixed").replace("9:08", "9:08 fixed")
   with_tool(() => {
     expect run_command(command, input: fixed) == run_command(command, input: shuttle)
+  })
+}
+
+const two_trams = """
+  # One tram, and another that follows it
+  repeat 20m
+  depart out   9:00   # was 9:00 last year too
+  depart mid   9:08
+  arrive in    9:16
+
+  depart other 9:10
+  gap out mid   7m     "running time"
+  gap mid in    7m30s  "running time"
+  gap in  out   3m +1  "turn the tram"
+  gap mid other 1m     "shared track"
+
+  """
+
+const meets_a_train: Text = two_trams.replace("9:10", "9:10 fixed # meets a train")
+
+test "a move pushes other times, within a repeat and across repeats" with scenarios {
+  stdout = two_trams
+    .replace("9:00   #", "09:00:30   #")
+    .replace("9:10", "09:11:00")
+    .replace("9:08", "09:10:00")
+    .replace("9:16", "09:17:30")
+  with_tool(() => {
+    expect run_command("move - mid=+2m", input: two_trams) == CommandResult { stdout }
+  })
+}
+
+test "moves can go both ways at once" with scenarios {
+  stdout =
+    two_trams.replace("9:08", "09:07:30").replace("9:16", "09:17:00").replace("9:10", "09:08:30")
+  with_tool(() => {
+    expect run_command("move - in=+1m other=-1m30s", input: two_trams) == CommandResult { stdout }
+  })
+}
+
+fn odd_file(first: Str, second: Str) -> Text {
+  "\u{feff}gap -é=+1m 9:00 1m \"9:00\"\r\n\tarrive\t9:00 \t{second}#9:00\r\nrepeat 1h\n"
+    + "depart held 9:00 fixed \r\ndepart -é=+1m {first}"
+}
+
+test "every byte but the moved times is kept" with scenarios {
+  input = odd_file("8:59", "009:00")
+  with_tool(() => {
+    expect run_command("move - -- -é=+1m=+100h", input: input)
+      == CommandResult { stdout: odd_file("108:59:00", "109:00:00") }
+    expect run_command("move - 9:00=+0s held=-0s", input: input) == CommandResult { stdout: input }
+  })
+}
+
+test "a refusal names its events, and prints no timetable" with scenarios {
+  too_little = "the gaps between them have too little slack"
+  early = "repeat 10m\ndepart first 0:01\ndepart second 0:05\ngap first second 4m\n"
+  with_tool(() => {
+    expect run_command("move - out=+2m1s", input: meets_a_train)
+      == refused(1, "the move of out conflicts with the fixed time of other: {too_little}")
+    expect run_command("move - other=+0s out=+2m1s", input: two_trams)
+      == refused(1, "the move of out conflicts with the move of other: {too_little}")
+    expect run_command("move - other=+1s", input: meets_a_train)
+      == refused(1, "other is fixed, so it can't be moved")
+    expect run_command("move - second=-61s", input: early)
+      == refused(1, "first would have to be 1s before 0:00")
+    expect run_command("move - first=+168h", input: early) == refused(1, """
+      first would have to be 1m after 168:00
+      trams: second would have to be 5m after 168:00
+      """)
+  })
+}
+
+test "a move needs a sign, and an event that's named just once" with scenarios {
+  with_tool(() => {
+    for move in ["mid=2m", "mid", "mid=", "mid=+", "mid=+-2m", "mid=é", "mid=+168h1s"] {
+      expect run_command("move - {move}", input: two_trams) == refused(
+        2,
+        "MOVES must be an event and a length with a sign, such as 5-uni=+2m or 5-uni=-30s, up to 168h (see --help)",
+      )
+    }
+
+    expect run_command("move shuttle up=+1m") == refused(2, "there's no event up")
+    expect run_command("move shuttle in=+1m in=+1m") == refused(2, "in is named twice")
+    expect run_command("move shuttle").exit_code == 2
+  })
+}
+
+test "the printed timetable is the file as it was written, with the plain version's times" (
+  scale: Scale,
+  seed: u64,
+  drawn: [(u8, i8); 2],
+) with scenarios {
+  draft = model.any_movable_draft(scale, seed)
+  var asked = drawn.map(((event, shift)) => (Int(event) % scale.events, Int(shift)))
+  asked.dedup_by(move => move.0)
+  typed = asked.map(((event, shift)) => "e{event}=+{shift}s".replace("+-", "-")).join(" ")
+  with_tool(() => {
+    done = run_command("move - {typed}", input: model.file_text(draft, seed))
+    if model.shifts_after(draft, asked) is some(shifts) {
+      expect done == CommandResult { stdout: model.file_text(model.shifted(draft, shifts), seed) }
+    } else {
+      expect done.exit_code == 1 and done.stdout == ""
+    }
   })
 }

@@ -57,7 +57,8 @@ pub fn file_text(draft: Draft, seed: u64) -> Text {
   var lines: List<Text> = ["repeat {draft.period}s"], rng = random.new(seed)
   for at, event in draft.events {
     keyword = if event.kind is :departure { "depart" } else { "arrive" }
-    lines.push("{keyword} {names[at]} {clock(event.time)}")
+    ending = if event.is_fixed { " fixed" } else { "" }
+    lines.push("{keyword} {names[at]} {clock(event.time)}{ending}")
   }
 
   for gap in draft.gaps {
@@ -186,4 +187,10 @@ pub fn shifts_after(draft: Draft, asked: [(Int, Int)]) -> List<Int>? {
     time = Int(draft.events[event].time)
     time.clamp(earliest[event], latest[event]) - time
   })
+}
+
+pub fn shifted(draft: Draft, shifts: [Int]) -> Draft {
+  var events = copy draft.events
+  for at, edit event in events { event.time = i32(event.time + shifts[at]) }
+  Draft { ..draft, events }
 }

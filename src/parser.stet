@@ -166,6 +166,14 @@ fn parse_event(line: Line, kind: Kind) -> Event {
   Event { name: line.words[1], kind, is_fixed, time: i32(time) }
 }
 
+// Where an event's time is written, in the text that it was read from. It's the word after its
+// name.
+pub fn time_span(text: Str, event: Event) -> Span {
+  var rest = Line(text, event.name.end, 0)
+  rest.advance() catch _ { panic("the line has been read once already") }
+  rest.words[0]
+}
+
 inline fn parse_gap(line: Line, find: fn([u8]) -> u32?) -> Gap {
   if not (4 <= line.word_count <= 5) {
     fail line.mistake("expected a line such as: gap FROM TO 4m30s +1 \"reason\"")

@@ -5,7 +5,9 @@ import ./forecast { Forecast }
 import ./listings
 import ./loops { Loop }
 import ./margins { Margin }
-import ./times { Seconds, clock_text, length_text }
+import ./moves { Refusal, Shift }
+import ./parser
+import ./times { Seconds, clock_text, length_text, max_seconds }
 import ./timetable { Gap, Timetable }
 
 pub fn summary(timetable: Timetable) -> Text {
@@ -102,4 +104,48 @@ pub fn tightest_loop(timetable: Timetable, found: Loop?) -> Text {
     + unicode.format_table(rows, [:right, :right])
     + "\nIt needs {length_text(required)} of the {length_text(lap)} in {tightest.repeats.with_noun("repeat", "repeats")}. {recovery}\n"
     + "With these gaps, no timetable could repeat in less than {length_text(required.ceil_div(tightest.repeats))}.\n"
+}
+
+// The timetable's file, with only the times that have moved written afresh.
+pub fn moved_file(timetable: Timetable, shifts: [Shift]) -> Text {
+  var moved = List.filled_by(shifts.size, event => event).filter(event => shifts[event] != 0)
+  moved.sort_by_int(event => timetable.events[event].name.start)
+
+  var file = "", copied: Size = 0
+  for event in moved {
+    written = parser.time_span(timetable.text, timetable.events[event])
+    file.add(timetable.text[copied..written.start])
+    file.add(clock_text(timetable.events[event].time + shifts[event]))
+    copied = written.end
+  }
+
+  file + timetable.text[copied..]
+}
+
+pub fn refusal(timetable: Timetable, refused: Refusal) -> List<Text> {
+  match refused {
+    :fixed(event) => ["{timetable.name(event)} is fixed, so it can't be moved"]
+    :conflict(moved, other) => {
+      rival = if timetable.events[other].is_fixed { "fixed time" } else { "move" }
+      [
+        "the move of {timetable.name(moved)} conflicts with the {rival} of {timetable.name(other)}: "
+          + "the gaps between them have too little slack",
+      ]
+    }
+    :out_of_range(needed) => needed.map(move => {
+      time = timetable.events[move.event].time + move.shift
+      (excess, limit) = if time < 0 {
+        (-time, "before 0:00")
+      } else {
+        (time - max_seconds, "after 168:00")
+      }
+
+      "{timetable.name(move.event)} would have to be {length_text(excess)} {limit}"
+    })
+  }
+}
+
+// A move, as it's typed.
+pub fn move_text(name: Str, shift: Shift) -> Text {
+  "{name}={if shift < 0 { "-" } else { "+" }}{length_text(shift.abs())}"
 }
