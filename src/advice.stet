@@ -3,10 +3,10 @@ part proofs/advice
 
 import parallel
 import ./day { Day }
-import ./forecast { Forecast, Link, are_all_origins, is_before }
+import ./forecast { Forecast, Link, NarrowLate, are_all_origins, is_before }
 import ./maxplus { lanes }
 import ./times { Seconds }
-import ./timetable { Narrow, Timetable }
+import ./timetable { Timetable }
 
 // Taking `shortened_by` off this gap's minimum would take `saves` off departures' total lateness.
 pub data Saving { gap: Size, shortened_by: Seconds, saves: Size = 0 }
@@ -190,7 +190,7 @@ simd fn replay(
 }
 
 // One delay's lateness in each trial.
-type Lateness = [Narrow; lanes]
+type Lateness = [NarrowLate; lanes]
 
 // Only the delays that are within a link's reach are held, in a ring that can stay in the cache.
 inline fn starting_ring(forecast: Forecast, size: Size) -> List<Lateness> {
@@ -215,7 +215,7 @@ inline fn take_from(edit ring: [Lateness], at: Size, whole: ProofOnly<List<Laten
   replace(edit ring[at & (ring.size - 1)], [0; lanes])
 }
 
-inline fn add_savings(edit saves: [Int; lanes], before: Narrow, late: Lateness) {
+inline fn add_savings(edit saves: [Int; lanes], before: NarrowLate, late: Lateness) {
   claim every k in 0..lanes { saves[k] == (old saves)[k] + before - late[k] }
 
   var less = [i32(0); lanes]

@@ -4,12 +4,18 @@ part proofs/forecast
 import ./agenda { Agenda }
 import ./day { Day, Hold }
 import ./steps { Step, Steps }
-import ./times { Seconds, max_seconds }
-import ./timetable { Narrow, Timetable }
+import ./times { max_seconds }
+import ./timetable { Timetable }
 
-pub data Incident { event: Size, late: Seconds }
+// An incident can be a week late, and `retime` follows it as if it were later by a move as well.
+const max_late = 2 * max_seconds
 
-type Lateness = i32 where 0 < it <= max_seconds
+pub type Late = Int where 0 <= it <= max_late
+pub type NarrowLate = i32 where 0 <= it <= max_late
+
+pub data Incident { event: Size, late: Late }
+
+type Lateness = i32 where 0 < it <= max_late
 
 const no_gap = u32.max_value()
 
@@ -36,10 +42,10 @@ pub fn Delay.predicted(self, timetable: Timetable) -> Size {
 }
 
 // A gap with too little slack to absorb a delay. `from` and `to` are positions among the delays.
-pub data Link { from: u32, to: u32, gap: u32, slack: Narrow }
+pub data Link { from: u32, to: u32, gap: u32, slack: NarrowLate }
 
 // An incident, by its position among the delays.
-pub data Origin { delay: Size, late: Seconds }
+pub data Origin { delay: Size, late: Late }
 
 pub type Forecast {
   // These are in order of repeat and then of event, so each comes after all that it waits for.
@@ -285,7 +291,7 @@ inline fn Front.pass_on(
   plain: ProofOnly<Day>,
 ) {
   proved require every step in leaving { step.is_gap_from(plain.timetable, from) }
-  proved require late == plain.late(from, repeat), plain.shortened_by == 0, late <= max_seconds
+  proved require late == plain.late(from, repeat), plain.shortened_by == 0, late <= max_late
   proved require @is_tidy(), @is_within(plain, repeat), repeat <= @last_repeat
   claim @is_tidy(), @is_within(plain, repeat), @has_grown_from(old self, repeat, from)
   claim every step in leaving {

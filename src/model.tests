@@ -111,6 +111,18 @@ pub fn lateness(timetable: Timetable, held: [(Int, Int)], last_repeat: Int) -> L
   late
 }
 
+// The same, added up over all departures.
+pub fn total_lateness(draft: Draft, held: [(Int, Int)], last_repeat: Int) -> Int {
+  var total = 0
+  for repeat, actual in event_by_event(draft, held, last_repeat) {
+    for at, event in draft.events {
+      if event.kind is :departure { total += actual[at] - (event.time + repeat * draft.period) }
+    }
+  }
+
+  total
+}
+
 // Adds up minimum gaps from one event, with no regard to scheduled times. Events are in running
 // order.
 pub fn longest_chains(timetable: Timetable, from: Int, repeats: Int) -> List<Int?> {

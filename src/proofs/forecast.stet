@@ -166,7 +166,7 @@ proof fn visits(
   spec late = plain.late(event, now)
 
   require steps.is_table_of(plain.timetable), before.has_reached(plain, now, event)
-  require 0 <= event < before.row.size, late <= max_seconds
+  require 0 <= event < before.row.size, late <= max_late
   require taken.row == before.row.with_item_at(event, 0), identical(taken.entering, before.entering)
   require taken.goes_on == before.goes_on, taken.last_repeat == before.last_repeat
   require after.is_within(plain, now), after.has_grown_from(taken, now, event)
