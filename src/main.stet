@@ -11,6 +11,7 @@ import ./margins
 import ./moves { Move, Shift, Ties }
 import ./rejection { Rejection }
 import ./render
+import ./retiming { Retiming }
 import ./times { Seconds }
 import ./timetable { Repeats, Timetable }
 
@@ -23,18 +24,21 @@ type Command =
   | delay(timetable: cli.FileOrDash, incidents: Holdups, DelayOptions)
   // print the longest chain between every two events, as CSV in seconds
   | chains(timetable: cli.FileOrDash, ChainsOptions)
-  // print the timetable after moves, each as EVENT=+2m or EVENT=-30s, keeping every gap and fixed
-  // time
+  // make moves, each as EVENT=+2m or EVENT=-30s, and print the new timetable
   | move(timetable: cli.FileOrDash, moves: TypedMoves)
+  // list the moves that would most cut the lateness after incidents, each as EVENT=5m
+  | retime(timetable: cli.FileOrDash, incidents: Holdups, RetimeOptions)
 
 data ReportOptions {
   // count the departures that this much lateness reaches
   late: Length = Length { seconds: 300 },
 }
 
+const default_horizon = Length { seconds: 24 * 3600 }
+
 data DelayOptions {
   // follow the repeats that begin within this time
-  horizon: Length = Length { seconds: 24 * 3600 },
+  horizon: Length = default_horizon,
   // how much more slack to try in each gap
   extra: Length = Length { seconds: 60 },
 }
@@ -43,10 +47,20 @@ data ChainsOptions {
   repeats: Repeats = 1,  // how many repeats later the chains end
 }
 
+data RetimeOptions {
+  // how far to move each event, earlier and later
+  length: Length = Length { seconds: 60 },
+  // follow the repeats that begin within this time
+  horizon: Length = default_horizon,
+  // give each incident a day of its own, and add up the days
+  separately: Bool,
+}
+
 Command is cli.Cli
 ReportOptions is cli.Cli { late as "--late LENGTH" }
 DelayOptions is cli.Cli { horizon as "--for LENGTH", extra as "--slack LENGTH" }
 ChainsOptions is cli.Cli { repeats as "--repeats N" }
+RetimeOptions is cli.Cli { length as "--by LENGTH", horizon as "--for LENGTH" }
 
 data Length { seconds: Seconds }
 
@@ -97,7 +111,7 @@ TypedMove is FromText {
   }
 }
 
-// How many of the best places for slack are listed.
+// How many of the best places for slack, or of the best moves, are listed.
 const savings_shown = 10
 
 const exit_rejected = 1
@@ -148,13 +162,20 @@ fn find_event(timetable: Timetable, name: Str) -> Size {
   timetable.find(name) else fail BadRequest { message: "there's no event {name}" }
 }
 
-fn delay(timetable: Timetable, holdups: [Holdup], options: DelayOptions) {
-  incidents = holdups.map(holdup => Incident {
+fn find_incidents(timetable: Timetable, holdups: [Holdup]) -> List<Incident> {
+  holdups.map(holdup => Incident {
     event: find_event(timetable, holdup.name),
     late: holdup.late.seconds,
   })
+}
 
-  last_repeat = options.horizon.seconds / timetable.period
+fn last_repeat_within(timetable: Timetable, horizon: Length) -> Size {
+  horizon.seconds / timetable.period
+}
+
+fn delay(timetable: Timetable, holdups: [Holdup], options: DelayOptions) {
+  incidents = find_incidents(timetable, holdups)
+  last_repeat = last_repeat_within(timetable, options.horizon)
   forecast = Forecast(timetable, incidents, last_repeat)
   with_output(() => {
     (_, savings) = parallel.both_complete(
@@ -191,6 +212,20 @@ fn make_moves(timetable: Timetable, typed: [TypedMove]) {
   with_output(() => print(render.moved_file(timetable, shifts)))
 }
 
+fn retime(timetable: Timetable, holdups: [Holdup], options: RetimeOptions) {
+  incidents = find_incidents(timetable, holdups)
+  days: List<List<Incident>> = if options.separately {
+    incidents.map(incident => [incident])
+  } else {
+    [incidents]
+  }
+
+  last_repeat = last_repeat_within(timetable, options.horizon)
+  length = options.length.seconds
+  found = Retiming(timetable, days, last_repeat, length, savings_shown)
+  with_output(() => print(render.best_moves(timetable, found, length)))
+}
+
 fn run(command: Command) {
   match command {
     :check(file) => check(load(file))
@@ -198,6 +233,7 @@ fn run(command: Command) {
     :delay(file, holdups, options) => delay(load(file), holdups, options)
     :chains(file, options) => print_chains(load(file), options)
     :move(file, typed) => make_moves(load(file), typed)
+    :retime(file, holdups, options) => retime(load(file), holdups, options)
   }
 }
 

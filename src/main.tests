@@ -37,7 +37,14 @@ test "check accepts a sound timetable" with scenarios {
 }
 
 test "every command names the events of every broken gap" with scenarios {
-  command = each("check broken", "report -", "chains -", "delay - out=1m", "move - in=+1s")
+  command = each(
+    "check broken",
+    "report -",
+    "chains -",
+    "delay - out=1m",
+    "move - in=+1s",
+    "retime - out=1m",
+  )
   input = shuttle.replace("7m", "8m1s") + "\ngap in out 0s"
   with_tool(() => {
     write_file("broken", input)
@@ -73,7 +80,9 @@ test "other timetables that are rejected" with scenarios {
 test "a missing file, and help" with scenarios {
   with_tool(() => {
     expect run_command("check x") == refused(2, "\"x\": no such file or folder")
-    expect run_command("--help").stdout.contains("usage")
+    for word in ["usage", "move TIMETABLE", "retime TIMETABLE"] {
+      expect run_command("--help").stdout.contains(word)
+    }
   })
 }
 
@@ -425,6 +434,77 @@ test "the printed timetable is the file as it was written, with the plain versio
       expect done == CommandResult { stdout: model.file_text(model.shifted(draft, shifts), seed) }
     } else {
       expect done.exit_code == 1 and done.stdout == ""
+    }
+  })
+}
+
+test "retime lists the moves that would help, best first" with scenarios {
+  with_tool(() => {
+    expect run_command("retime malvern 5-malvern=5m") == printed("""
+      Departures are late by 16m in all.
+
+      Where a new time would help, if just one move were made:
+      Saves  Others moved  Move
+      3m30s             1  5-malvern=-1m
+      1m30s             1  5-anzac=+1m
+         1m             0  5-uni=+1m
+         1m             0  72-anzac=+1m
+         1m             1  72-uni-in=+1m
+        30s             0  72-uni=+1m
+      """)
+  })
+}
+
+test "--separately gives each incident its own day, even on the same event" with scenarios {
+  command = "retime - out=3m out=2m mid=2m --by 30s"
+  with_tool(() => {
+    expect run_command("{command} --separately", input: meets_a_train) == printed("""
+      Departures are late by 13m in all.
+
+      Where a new time would help, if just one move were made:
+      Saves  Others moved  Move
+         1m             0  out=-30s
+      """)
+    expect run_command(command, input: meets_a_train).stdout
+      .starts_with("Departures are late by 6m30s in all.")
+  })
+}
+
+test "retime says when no move would help" with scenarios {
+  input = "repeat 10m\ndepart a 9:00 fixed\ndepart b 9:04\ndepart c 9:08 fixed\ngap a b 4m\ngap b c 3m30s\n"
+  with_tool(() => {
+    expect run_command("retime - a=3m", input: input)
+      == printed("Departures are late by 8m30s in all.\n\nNo move of 1m would help.")
+    expect run_command("retime shuttle out=0s --by 90s")
+      == printed("Departures are late by 0s in all.\n\nNo move of 1m30s would help.")
+    expect run_command("retime shuttle out=3m --by 0s --for 19m59s")
+      == printed("Departures are late by 5m in all.\n\nNo move of 0s would help.")
+    expect run_command("retime shuttle up=1m") == refused(2, "there's no event up")
+  })
+}
+
+// The length in "by 16m in all", which `delay` leaves out if nothing is late.
+fn total_in(output: Str) -> Int {
+  if output == "Everything is on time.\n" { return 0 }
+  times.parse_length(output.cut_text(" in all").0.cut_last(' ').1 else "") else panic("no total")
+}
+
+test "making a listed move and running delay again saves what retime said" (
+  seed: u64,
+  drawn: [(u8, u8); 2],
+) with scenarios {
+  input = model.file_text(model.any_movable_draft(:sparse, seed), seed)
+  incidents = drawn.map(((event, late)) => "e{Int(event) % Scale.sparse.events}={late}s").join(" ")
+  asked = "- {incidents} --for 20m"
+  with_tool(() => {
+    before = total_in(run_command("delay {asked}", input: input).stdout)
+    advised = run_command("retime {asked} --by 45s", input: input).stdout
+    expect total_in(advised) == before
+    for line in advised.lines().filter(line => line.contains("=")) {
+      [saves, _, move] = line.words().list() else panic("a row has three columns")
+      moved = run_command("move - {move}", input: input).stdout
+      after = total_in(run_command("delay {asked}", input: moved).stdout)
+      expect times.parse_length(saves) == before - after
     }
   })
 }

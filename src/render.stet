@@ -7,6 +7,7 @@ import ./loops { Loop }
 import ./margins { Margin }
 import ./moves { Refusal, Shift }
 import ./parser
+import ./retiming { Retiming }
 import ./times { Seconds, clock_text, length_text, max_seconds }
 import ./timetable { Gap, Timetable }
 
@@ -148,4 +149,24 @@ pub fn refusal(timetable: Timetable, refused: Refusal) -> List<Text> {
 // A move, as it's typed.
 pub fn move_text(name: Str, shift: Shift) -> Text {
   "{name}={if shift < 0 { "-" } else { "+" }}{length_text(shift.abs())}"
+}
+
+pub fn best_moves(timetable: Timetable, found: Retiming, length: Seconds) -> Text {
+  total = "Departures are late by {length_text(found.total)} in all.\n\n"
+  if found.best_first.is_empty() {
+    return total + "No move of {length_text(length)} would help.\n"
+  }
+
+  var rows: List<List<Text>> = [["Saves", "Others moved", "Move"]]
+  for proposal in found.best_first {
+    rows.push([
+      length_text(proposal.saves),
+      "{proposal.others_moved}",
+      move_text(timetable.name(proposal.move.event), proposal.move.shift),
+    ])
+  }
+
+  total
+    + "Where a new time would help, if just one move were made:\n"
+    + unicode.format_table(rows, [:right, :right])
 }
