@@ -17,6 +17,9 @@ LOADS = {  # name: command, options, whether the output is saved in a file
     "report": ("report", [], True),
     "delay": ("delay", INCIDENTS, True),
     "delay, late all day": ("delay", ["r1-out-1-p1=3h"], True),
+    "move": ("move", ["r1-out-1-p1=+30m"], True),
+    "retime": ("retime", INCIDENTS, True),
+    "retime by 30m": ("retime", [*INCIDENTS, "--by", "30m"], True),
     "chains 1": ("chains", [], True),
     "chains 4": ("chains", ["--repeats", "4"], True),
     "chains 4, discarded": ("chains", ["--repeats", "4"], False),

@@ -1,5 +1,5 @@
 #!/usr/bin/env python3
-"""Tries each rule in NOTES.md on the built program, $PROGRAM, with a whole network.
+"""Tries rules 1 to 8 in NOTES.md on the built program, $PROGRAM, with a whole network.
 
 The expected answers come from the file as it's written, so they'd show an event or a gap that the
 program lost while it read or reordered them.
@@ -75,6 +75,21 @@ class Network:
                 heapq.heappush(due, (planned, planned - ready, gap.second, later))
         return late
 
+    def total(self, incidents, last_repeat):
+        late = self.lateness(incidents, last_repeat)
+        return sum(by for (event, _), by in late.items() if event in self.departures)
+
+    def move(self, event, shift):
+        """Mends one broken gap at a time, by moving one of its ends the same way."""
+        self.time[event] += shift
+        while broken := [gap for gap in self.gaps if self.slack(gap) < 0]:
+            for gap in broken:
+                lack = max(-self.slack(gap), 0)
+                if shift > 0:
+                    self.time[gap.second] += lack
+                else:
+                    self.time[gap.first] -= lack
+
     def least_slack(self, origin):
         """The least slack in a chain from `origin` to each event, by Dijkstra's method."""
         least, due = {}, sorted((self.slack(gap), gap.second) for gap in self.leaving[origin])
@@ -102,10 +117,6 @@ def check_nothing_is_lost(network):
 
 
 def check_delay(network):
-    def total():
-        late = network.lateness(INCIDENTS, 3)
-        return sum(by for (event, _), by in late.items() if event in network.departures)
-
     typed = [f"{event}={by}s" for event, by in INCIDENTS]
     delays, summary, savings = network.run("delay", *typed, "--for", "3h")
     listed = [(*map(seconds, words[:3]), words[3]) for words in map(str.split, delays[1:])]
@@ -115,15 +126,38 @@ def check_delay(network):
         expected.append((scheduled, scheduled + by, by, event))
     assert len(expected) > 1000 and sorted(listed) == sorted(expected)
 
-    before = total()
+    before = network.total(INCIDENTS, 3)
     assert seconds(summary[0].split()[-3]) == before
     assert len(savings[2:]) == 10
     for line in savings[2:]:
         saves, shorter_by = map(seconds, line.split()[:2])
         gap = network.gap_in(line)
         gap.minimum -= shorter_by
-        assert before - total() == saves, line
+        assert before - network.total(INCIDENTS, 3) == saves, line
         gap.minimum += shorter_by
+
+
+def check_moves(network, days, *options):
+    def total():
+        return sum(network.total(day, 3) for day in days)
+
+    typed = [f"{event}={by}s" for day in days for event, by in day]
+    [summary], table = network.run("retime", *typed, "--for", "3h", *options)
+    before, written = total(), dict(network.time)
+    assert seconds(summary.split()[-3]) == before and len(table[2:]) == 10
+    for saves, others_moved, move in map(str.split, table[2:]):
+        event, signed = move.split("=")
+        network.move(event, seconds(signed) if signed[0] == "+" else -seconds(signed))
+        moved = {name: time for name, time in network.time.items() if time != written[name]}
+        assert (before - total(), len(moved) - 1) == (seconds(saves), int(others_moved)), move
+
+        def rewritten(line):
+            time = moved.get(line[2])
+            return line[0] if time is None else f"{line[1]}{time // 3600:02}:{time // 60 % 60:02}:{time % 60:02}"
+
+        expected = re.sub(r"^((?:depart|arrive) (\S+) )\S+", rewritten, network.text, flags=re.M)
+        assert run(network.text, "move", move).stdout == expected, move
+        network.time.update(written)
 
 
 def check_margins(network, lines):
@@ -184,6 +218,8 @@ def check_chains(network, repeats):
 whole = Network(24)
 check_nothing_is_lost(whole)
 check_delay(whole)
+check_moves(whole, [INCIDENTS])
+check_moves(whole, [[incident] for incident in INCIDENTS], "--separately", "--by", "5m")
 _, margins, tightest, _ = whole.run("report")
 check_margins(whole, margins[2:])
 check_loop(whole, tightest[2:])
