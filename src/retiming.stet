@@ -57,6 +57,7 @@ fn helpful(
   trials: [Move],
 ) -> List<Proposal> {
   require trials.size <= lanes
+  proved require ties.are_of(timetable)
 
   var allowed = List<Made>()
   for move in trials {

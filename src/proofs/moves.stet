@@ -1,0 +1,75 @@
+// Why spreading the moves gives the least answer. No event is ever shifted further than every
+// answer shifts it, and each gap that's broken has an end that's still waiting to push the other.
+part of moves
+
+// Whether this stands for the gap at a position, as it's seen from `event`.
+spec fn Tie.is_gap(self, timetable: Timetable, at: Int, event: Int, is_after: Bool) -> Bool {
+  gap = timetable.gaps.get(at) else return false
+  @slack == timetable.slack_at(at)
+    and if is_after {
+      gap.from == event and gap.to == @other
+    } else {
+      gap.to == event and gap.from == @other
+    }
+}
+
+// Whether every tie is a gap, and each of the first `count` gaps has a tie.
+spec fn are_ties(timetable: Timetable, ties: [List<Tie>], is_after: Bool, count: Int) -> Bool {
+  ties.size == timetable.events.size
+    and count <= timetable.gaps.size
+    and (every event in 0..ties.size {
+      every tie in ties[event] {
+        any at in 0..count { tie.is_gap(timetable, at, event, is_after) }
+      }
+    })
+    and every at in 0..count {
+      event = if is_after { timetable.gaps[at].from } else { timetable.gaps[at].to }
+      any tie in ties[event] { tie.is_gap(timetable, at, event, is_after) }
+    }
+}
+
+pub spec fn Ties.are_of(self, timetable: Timetable) -> Bool {
+  are_ties(timetable, @after, true, timetable.gaps.size)
+    and are_ties(timetable, @before, false, timetable.gaps.size)
+}
+
+pub spec fn is_bounded(asked: [Move], shifts: [Shift]) -> Bool {
+  asked.size != 1 or every shift in shifts { is_within(shift, asked[0].shift) }
+}
+
+// Whether the first `count` moves have been made, and nothing that they don't force.
+spec fn Spread.is_sound(self, timetable: Timetable, asked: [Move], count: Int) -> Bool {
+  @shifts.size == timetable.events.size
+    and @causes.size == @shifts.size
+    and count <= asked.size
+    and (every i in 0..count {
+      event = asked[i].event
+      event < @shifts.size and @causes[event] == event and @shifts[event] == asked[i].shift
+    })
+    and (every e, event in timetable.events { @shifts[e] == 0 or not event.is_fixed })
+    and (every e, cause in @causes { @shifts[e] == 0 or @causes.get(cause) == cause })
+    and is_bounded(asked, @shifts)
+    and every other: [Shift] {
+      if is_answer(timetable, asked, other) {
+        every e in 0..@shifts.size {
+          is_within(@shifts[e], other[e]) and (@causes[e] != e or @shifts[e] == other[e])
+        }
+      }
+    }
+}
+
+spec fn Spread.is_waiting(self, event: Int) -> Bool {
+  require 0 <= event < @shifts.size
+
+  any move in @waiting.items() { move.event == event and move.shift == @shifts[event] }
+}
+
+// Whether the gap at this position is kept, or else will be looked at again.
+spec fn Spread.covers(self, timetable: Timetable, at: Int) -> Bool {
+  require 0 <= at < timetable.gaps.size, @shifts.size == timetable.events.size
+
+  gap = timetable.gaps[at]
+  @shifts[gap.from] - @shifts[gap.to] <= timetable.slack_at(at)
+    or (@shifts[gap.from] > 0 and @is_waiting(gap.from))
+    or (@shifts[gap.to] < 0 and @is_waiting(gap.to))
+}
