@@ -188,3 +188,52 @@ pub proof fn slack_makes_nothing_later(day: Day, eased: Day, event: Int, repeat:
   keeps_gap(day, event, repeat, cause)
   slack_makes_nothing_later(day, eased, gap.from, repeat - gap.repeats)
 }
+
+// One event's part of the total, in the first `repeats` repeats.
+pub spec fn Day.share(self, event: Int, repeats: Int) -> Int {
+  opaque
+
+  if repeats <= 0 {
+    0
+  } else {
+    @share(event, repeats - 1) + @departs_late(event, repeats - 1)
+  }
+}
+
+// The shares of the first `count` events.
+pub spec fn Day.shares(self, count: Int, repeats: Int) -> Int {
+  opaque
+
+  if count <= 0 { 0 } else { @shares(count - 1, repeats) + @share(count - 1, repeats) }
+}
+
+// The total can be added up an event at a time, as well as a repeat at a time.
+pub proof fn shares_add_up(day: Day, event: Int, repeat: Int) {
+  require event >= 0, repeat >= 0
+  decreases (repeat, event)
+  claim day.total_before(event, repeat)
+    == day.shares(day.timetable.events.size, repeat)
+      + day.shares(event, repeat + 1)
+      - day.shares(event, repeat)
+
+  if event > 0 {
+    shares_add_up(day, event - 1, repeat)
+  } else if repeat > 0 {
+    shares_add_up(day, day.timetable.events.size, repeat - 1)
+  } else {
+    starts_with_no_shares(day, day.timetable.events.size)
+  }
+}
+
+proof fn starts_with_no_shares(day: Day, count: Int) {
+  claim day.shares(count, 0) == 0
+
+  if count > 0 { starts_with_no_shares(day, count - 1) }
+}
+
+pub proof fn on_time_adds_nothing(day: Day, event: Int, from: Int, to: Int) {
+  require 0 <= from <= to, every repeat in from..to { day.departs_late(event, repeat) == 0 }
+  claim day.share(event, to) == day.share(event, from)
+
+  if from < to { on_time_adds_nothing(day, event, from, to - 1) }
+}
