@@ -1,9 +1,12 @@
 // Finds where a new time would help, by trying each event earlier and later.
+part proofs/retiming
+
 import parallel
 import ./exposure { Exposure, Shifts }
-import ./forecast { Incident }
+import ./forecast { Incident, day_with }
 import ./maxplus { lanes }
-import ./moves { Move, Shift, Ties }
+import ./moved_day { are_within_reach, is_shifted }
+import ./moves { Move, Shift, Ties, is_least, is_possible }
 import ./times { Seconds }
 import ./timetable { Timetable }
 
@@ -13,6 +16,34 @@ pub data Proposal { move: Move, others_moved: Int, saves: Int }
 // `total` is departures' lateness before any move.
 pub data Retiming { total: Size, best_first: List<Proposal> }
 
+// What `retime` is asked about.
+spec data Question { timetable: Timetable, days: List<List<Incident>>, last_repeat: Int }
+
+// Departures' lateness on all the days, event by event, if they ran to this timetable.
+spec fn Question.total(self, timetable: Timetable) -> Int {
+  @days.sum(day => day_with(timetable, day).total(@last_repeat))
+}
+
+// Whether making the move as `move` does, and working through the events again, saves this much.
+spec fn Question.saves(self, move: Move, saves: Int) -> Bool {
+  opaque
+
+  every shifts: [Shift] {
+    every moved: Timetable {
+      if is_least(@timetable, [move], shifts) and is_shifted(@timetable, shifts, moved) {
+        saves == @total(@timetable) - @total(moved)
+      }
+    }
+  }
+}
+
+// Whether the move is refused, or is listed, or saves no more than `limit`.
+spec fn Question.accounts_for(self, move: Move, listed: [Proposal], limit: Int) -> Bool {
+  not is_possible(@timetable, [move])
+    or (any proposal in listed { proposal.move == move })
+    or any saves: Int { @saves(move, saves) and saves <= limit }
+}
+
 // Finds the `count` moves of `length` that would save most. Each of `days` is one day's incidents.
 pub fn Retiming.new(
   timetable: Timetable,
@@ -21,21 +52,81 @@ pub fn Retiming.new(
   length: Seconds,
   count: Size,
 ) -> Retiming {
+  spec question = Question { timetable, days, last_repeat }
+  require count > 0
+  claim result.total == question.total(timetable)
+
+  // Each listed move is allowed, and saves just what it's said to.
+  claim every proposal in result.best_first {
+    proposal.move.shift.abs() == length
+      and is_possible(timetable, [proposal.move])
+      and question.saves(proposal.move, proposal.saves)
+      and proposal.saves > 0
+  }
+
+  // No move that's left out saves more than one that's listed, or anything if there's room for it.
+  claim result.best_first.size <= count and is_greatest_first(result.best_first)
+  claim every move: Move {
+    if move.shift.abs() == length {
+      question.accounts_for(move, result.best_first, result.best_first.get(count - 1)?.saves else 0)
+    }
+  }
+
   // One move shifts everything the same way, and nothing further than itself.
-  exposures = days.flat_map(day => exposure.exposures(timetable, day, last_repeat, reach: length))
+  exposures = all_exposures(timetable, days, last_repeat, reach: length)
   ties = Ties(timetable)
   trials = all_moves(timetable, length)
+  asked: ProofOnly<Question> = proof_only(question)
   batches = parallel.filled_by(trials.size.ceil_div(lanes), batch => {
-    helpful(timetable, ties, exposures, trials.chunk_up_to(batch, lanes))
+    helpful(timetable, ties, exposures, trials.chunk_up_to(batch, lanes), asked)
   })
 
   var best_first = batches.flatten()
+  prove every at in 0..trials.size { question.accounts_for(trials[at], best_first, 0) } by {
+    prove trials.chunk_up_to(at / lanes, lanes)[at % lanes] == trials[at]
+    prove question.accounts_for(trials[at], batches[at / lanes], 0)
+  }
+
   best_first.sort_by(proposal => proposal.rank(timetable))
+  prove is_greatest_first(best_first)
+  prove every move in trials { question.accounts_for(move, best_first, 0) }
+  prove every proposal in best_first { question.saves(proposal.move, proposal.saves) }
   best_first.truncate(count)
   Retiming { total: exposures.sum(exposed => exposed.total), best_first }
 }
 
+spec fn is_greatest_first(listed: [Proposal]) -> Bool {
+  every j in 0..listed.size {
+    every i in 0..j { listed[i].saves >= listed[j].saves }
+  }
+}
+
+fn all_exposures(
+  timetable: Timetable,
+  days: [List<Incident>],
+  last_repeat: Size,
+  reach: Seconds,
+) -> List<Exposure> {
+  claim Question { timetable, days, last_repeat }.is_answered_by(result, reach)
+
+  var all = List<Exposure>()
+  for done, day in days {
+    invariant Question { timetable, days: days[..done], last_repeat }.is_answered_by(all, reach)
+
+    all.append(exposure.exposures(timetable, day, last_repeat, reach))
+  }
+
+  all
+}
+
 fn all_moves(timetable: Timetable, length: Seconds) -> List<Move> {
+  claim every move in result { move.shift.abs() == length }
+  claim every move: Move {
+    if move.event < timetable.events.size and move.shift.abs() == length { result.has(move) }
+  } by {
+    prove result[move.event] == move or result[timetable.events.size + move.event] == move
+  }
+
   count = timetable.events.size
   List.filled_by(count, event => Move { event, shift: i32(-length) })
     + List.filled_by(count, event => Move { event, shift: i32(length) })
@@ -55,12 +146,25 @@ fn helpful(
   ties: Ties,
   exposures: [Exposure],
   trials: [Move],
+  question: ProofOnly<Question>,
 ) -> List<Proposal> {
   require trials.size <= lanes
-  proved require ties.are_of(timetable)
+  proved require ties.are_of(timetable), question.timetable == timetable
+  proved require every move in trials { question.is_answered_by(exposures, move.shift.abs()) }
+  claim every proposal in result {
+    question.is_helped_by(proposal) and trials.has(proposal.move)
+  }
+
+  claim every move in trials { question.accounts_for(move, result, 0) }
 
   var allowed = List<Made>()
-  for move in trials {
+  for done, move in trials {
+    invariant allowed.size <= done
+    invariant every made in allowed { made.is_right(timetable) and trials.has(made.move) }
+    invariant every i in 0..done {
+      not is_possible(timetable, [trials[i]]) or any made in allowed { made.move == trials[i] }
+    }
+
     shifts = moves.least_shifts(timetable, ties, [move]) catch moves.Refusal(_) { continue }
     allowed.push(Made { move, shifts })
   }
@@ -68,6 +172,13 @@ fn helpful(
   saves = exposure.savings(exposures, side_by_side(allowed, timetable.events.size))
   var found = List<Proposal>()
   for k, made in allowed {
+    invariant every proposal in found {
+      question.is_helped_by(proposal) and trials.has(proposal.move)
+    }
+
+    invariant every i in 0..k { question.accounts_for(allowed[i].move, found, 0) }
+
+    proof saves_truly(question, exposures, made, saves[k])
     if saves[k] <= 0 { continue }
     others_moved = made.shifts.count(shift => shift != 0) - 1
     found.push(Proposal { move: made.move, others_moved, saves: saves[k] })
@@ -77,9 +188,16 @@ fn helpful(
 }
 
 fn side_by_side(allowed: [Made], events: Size) -> List<Shifts> {
+  proved require allowed.size <= lanes, every made in allowed { made.shifts.size == events }
+  claim every k, made in allowed { exposure.lane(result, k) == made.shifts }
+
   var all: List<Shifts> = List.filled(events, [0; lanes])
   for k, made in allowed {
+    invariant all.size == events and is_filled(all, allowed, k, 0)
+
     for event, shift in made.shifts {
+      invariant all.size == events and is_filled(all, allowed, k, event)
+
       if shift != 0 { all[event][k] = shift }
     }
   }

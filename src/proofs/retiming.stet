@@ -1,0 +1,53 @@
+// Why a lane's saving is its move's. A move has just one least answer, which is within the
+// exposures' reach.
+part of retiming
+
+spec fn Question.is_answered_by(self, exposures: [Exposure], reach: Int) -> Bool {
+  opaque
+
+  exposures.sum(exposed => exposed.total) == @total(@timetable) and every shifts: [Shift] {
+    every moved: Timetable {
+      if is_shifted(@timetable, shifts, moved) and are_within_reach(shifts, reach) {
+        exposure.total_after(exposures, shifts) == @total(moved)
+      }
+    }
+  }
+}
+
+spec fn Question.is_helped_by(self, proposal: Proposal) -> Bool {
+  is_possible(@timetable, [proposal.move])
+    and @saves(proposal.move, proposal.saves)
+    and proposal.saves > 0
+}
+
+spec fn Made.is_right(self, timetable: Timetable) -> Bool {
+  @shifts.size == timetable.events.size
+    and is_least(timetable, [@move], @shifts)
+    and moves.is_bounded([@move], @shifts)
+}
+
+proof fn saves_truly(question: Question, exposures: [Exposure], made: Made, saves: Int) {
+  require made.is_right(question.timetable),
+    question.is_answered_by(exposures, made.move.shift.abs())
+  require saves
+    == exposures.sum(exposed => exposed.total) - exposure.total_after(exposures, made.shifts)
+  claim is_possible(question.timetable, [made.move]), question.saves(made.move, saves)
+
+  prove are_within_reach(made.shifts, made.move.shift.abs())
+  prove every shifts: [Shift] {
+    if is_least(question.timetable, [made.move], shifts) { shifts == made.shifts }
+  }
+}
+
+// Whether the shifts have been copied as far as this lane and event, and the rest are still 0.
+spec fn is_filled(all: [Shifts], allowed: [Made], lane: Int, event: Int) -> Bool {
+  every e in 0..all.size {
+    every k in 0..lanes {
+      if forecast.is_before(k, e, lane, event) {
+        k < allowed.size and e < allowed[k].shifts.size and all[e][k] == allowed[k].shifts[e]
+      } else {
+        all[e][k] == 0
+      }
+    }
+  }
+}
