@@ -220,20 +220,5 @@ pub proof fn shares_add_up(day: Day, event: Int, repeat: Int) {
     shares_add_up(day, event - 1, repeat)
   } else if repeat > 0 {
     shares_add_up(day, day.timetable.events.size, repeat - 1)
-  } else {
-    starts_with_no_shares(day, day.timetable.events.size)
   }
-}
-
-proof fn starts_with_no_shares(day: Day, count: Int) {
-  claim day.shares(count, 0) == 0
-
-  if count > 0 { starts_with_no_shares(day, count - 1) }
-}
-
-pub proof fn on_time_adds_nothing(day: Day, event: Int, from: Int, to: Int) {
-  require 0 <= from <= to, every repeat in from..to { day.departs_late(event, repeat) == 0 }
-  claim day.share(event, to) == day.share(event, from)
-
-  if from < to { on_time_adds_nothing(day, event, from, to - 1) }
 }

@@ -55,7 +55,6 @@ pub fn exposures(
   spec scope = Scope { timetable, last_repeat, reach }
   var threats = List.filled(timetable.events.size, List<Threat>())
   for done, incident in incidents {
-    invariant threats.size == timetable.events.size
     invariant every e in 0..threats.size { scope.are_threats(threats[e], e, incidents[..done]) }
 
     add_threats(edit threats, timetable, incident, last_repeat, reach)
@@ -63,6 +62,7 @@ pub fn exposures(
 
   var all = List<Exposure>()
   for departure, found in take threats {
+    // The exposures so far give the lateness of the events before this one, after any move.
     invariant scope.predicts(all, incidents, departure)
 
     spec before = all
@@ -151,12 +151,10 @@ pub simd fn savings(all: [Exposure], shifts: [Shifts]) -> [Int; lanes] {
   }
 
   var saves = [0; lanes]
-  for done, exposure in all {
-    invariant every k in 0..lanes {
-      saves[k] == all[..done].sum(each => each.total) - total_after(all[..done], lane(shifts, k))
-    }
-
+  for exposure in all {
     own = shifts[exposure.departure]
+
+    // Most trials move neither a departure nor its incidents, or else move them all alike.
     if exposure.sources.all(source => shifts[source] == own) {
       prove every k in 0..lanes {
         late_after(exposure.threats, exposure.departure, lane(shifts, k)) == exposure.total

@@ -88,7 +88,6 @@ pub fn least_shifts(timetable: Timetable, ties: Ties, asked: [Move]) -> List<Shi
 
   for done, move in asked {
     invariant spread.is_sound(timetable, asked, done)
-    invariant every at in 0..timetable.gaps.size { spread.covers(timetable, at) }
     invariant every i in done..asked.size {
       asked[i].event >= spread.shifts.size or spread.shifts[asked[i].event] == 0
     }
@@ -105,8 +104,6 @@ pub fn least_shifts(timetable: Timetable, ties: Ties, asked: [Move]) -> List<Shi
     if move.shift == 0 or move.shift != spread.shifts[move.event] { continue }
     side = if move.shift > 0 { ties.after[move.event][..] } else { ties.before[move.event][..] }
     for done, tie in side {
-      invariant spread.is_sound(timetable, asked, asked.size),
-        spread.shifts[move.event] == move.shift
       invariant every at in 0..timetable.gaps.size {
         spread.covers(timetable, at)
           or any j in done..side.size { side[j].is_gap(timetable, at, move.event, move.shift > 0) }

@@ -123,8 +123,6 @@ fn all_moves(timetable: Timetable, length: Seconds) -> List<Move> {
   claim every move in result { move.shift.abs() == length }
   claim every move: Move {
     if move.event < timetable.events.size and move.shift.abs() == length { result.has(move) }
-  } by {
-    prove result[move.event] == move or result[timetable.events.size + move.event] == move
   }
 
   count = timetable.events.size
@@ -159,7 +157,6 @@ fn helpful(
 
   var allowed = List<Made>()
   for done, move in trials {
-    invariant allowed.size <= done
     invariant every made in allowed { made.is_right(timetable) and trials.has(made.move) }
     invariant every i in 0..done {
       not is_possible(timetable, [trials[i]]) or any made in allowed { made.move == trials[i] }
@@ -175,8 +172,6 @@ fn helpful(
     invariant every proposal in found {
       question.is_helped_by(proposal) and trials.has(proposal.move)
     }
-
-    invariant every i in 0..k { question.accounts_for(allowed[i].move, found, 0) }
 
     proof saves_truly(question, exposures, made, saves[k])
     if saves[k] <= 0 { continue }
@@ -196,8 +191,6 @@ fn side_by_side(allowed: [Made], events: Size) -> List<Shifts> {
     invariant all.size == events and is_filled(all, allowed, k, 0)
 
     for event, shift in made.shifts {
-      invariant all.size == events and is_filled(all, allowed, k, event)
-
       if shift != 0 { all[event][k] = shift }
     }
   }

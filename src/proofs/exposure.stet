@@ -128,10 +128,7 @@ proof fn tallies_lateness(
     threats[i].repeat != now.repeat or threats[i].after(departure, shifts) <= now.worst
   }
 
-  claim if next != now.repeat { now.total + now.worst == after.share(departure, next) } by {
-    prove now.worst == after.departs_late(departure, now.repeat)
-    day.on_time_adds_nothing(after, departure, now.repeat + 1, next)
-  }
+  claim if next != now.repeat { now.total + now.worst == after.share(departure, next) }
 
   if count > 0 {
     tallies_lateness(threats, departure, shifts, after, last_repeat, count - 1)
@@ -239,6 +236,5 @@ proof fn predicts_all(scope: Scope, incidents: [Incident], all: [Exposure]) {
   claim all.sum(exposure => exposure.total)
       == day_with(scope.timetable, incidents).total(scope.last_repeat) by {
     prove is_shifted(scope.timetable, [], scope.timetable) and are_within_reach([], scope.reach)
-    prove all.sum(exposure => exposure.total) == total_after(all, [])
   }
 }

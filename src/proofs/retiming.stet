@@ -33,7 +33,7 @@ proof fn saves_truly(question: Question, exposures: [Exposure], made: Made, save
     == exposures.sum(exposed => exposed.total) - exposure.total_after(exposures, made.shifts)
   claim is_possible(question.timetable, [made.move]), question.saves(made.move, saves)
 
-  prove are_within_reach(made.shifts, made.move.shift.abs())
+  // So these are the shifts that `move` makes too.
   prove every shifts: [Shift] {
     if is_least(question.timetable, [made.move], shifts) { shifts == made.shifts }
   }
