@@ -160,6 +160,19 @@ def check_moves(network, days, *options):
         network.time.update(written)
 
 
+def check_moving_everything(network):
+    """The network is late all day, and every move shifts all of it, so no work can be skipped."""
+    typed = [f"{event}=3h" for event, _ in INCIDENTS]
+
+    def total(text):
+        return seconds(re.search(r"by (\S+) in all", run(text, "delay", *typed).stdout)[1])
+
+    _, table = network.run("retime", *typed, "--by", "1h")
+    saves, others_moved, move = table[2].split()
+    assert int(others_moved) > 8000
+    assert total(network.text) - total(run(network.text, "move", move).stdout) == seconds(saves)
+
+
 def check_margins(network, lines):
     def held_up(departure, by):
         late = network.lateness([(departure, by)], 24)
@@ -220,6 +233,7 @@ check_nothing_is_lost(whole)
 check_delay(whole)
 check_moves(whole, [INCIDENTS])
 check_moves(whole, [[incident] for incident in INCIDENTS], "--separately", "--by", "5m")
+check_moving_everything(whole)
 _, margins, tightest, _ = whole.run("report")
 check_margins(whole, margins[2:])
 check_loop(whole, tightest[2:])
