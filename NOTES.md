@@ -10,9 +10,10 @@ None.
 4. If the report says that a departure absorbs so much lateness, then that much delays no other departure, and one second more does.
 5. The loop that's called tightest is really in my timetable, and no loop is tighter.
 6. If I'm told that more slack in a gap would save so much lateness, then making that change saves just that much.
-7. A timetable that `move` prints keeps every gap and fixed time, makes my moves exactly, and shifts nothing else further than it must. Moves are refused only if no such timetable exists.
-8. If `retime` says that a move saves so much, then making it with `move` and running `delay` again saves just that much.
+7. A timetable that `move` prints keeps every gap and fixed time, makes my moves exactly, and shifts nothing else further than it must. Moves are refused only if no such timetable exists. With `--whole-minutes`, the distance to a whole minute counts as needed.
+8. If `retime` says that a move saves so much, then making it with `move`, without `--whole-minutes`, and running `delay` again saves just that much.
 9. No allowed move of `--by` that `retime` leaves out saves more than one that it lists.
+10. With `--whole-minutes`, each time that moved, and that I didn't name, is on a whole minute. The option changes no answer unless it's given.
 
 ## Other rules
 - A departure absorbs the most that it can be late without making any other departure late, or itself in a later repeat. A late arrival alone doesn't count.
@@ -35,4 +36,7 @@ None.
 - A move of `+0s` or `-0s` is allowed on a fixed event, since it doesn't move it. A time that doesn't move stays as it was written.
 - A move is a length, so one of more than 168h is a wrong argument, and exits 2.
 - A refusal gives one reason, the first of these that applies: a fixed event is moved, two events conflict, or times are out of range. The last names every such event.
+- With `--whole-minutes`, an event pushes others from its rounded time. If that would break a fixed time or one of my moves, even the move that pushed it, the moves are refused as a conflict. They're never made with seconds left instead.
+- Rounding can make a loop of gaps push itself without end. That's a conflict if it reaches a named or fixed event. Otherwise the times that it pushes are out of range, and the refusal gives no amount for them. A push of 2^30 seconds (34 years) counts as one without end.
+- It's the time in the file that's put on a whole minute. If `repeat` has seconds, later repeats have them too.
 - "Others moved" counts arrivals as well as departures, and each once, however many repeats are followed.
