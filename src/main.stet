@@ -205,7 +205,7 @@ fn make_moves(timetable: Timetable, typed: [TypedMove]) {
     asked.push(Move { event, shift: move.shift })
   }
 
-  shifts = moves.least_shifts(timetable, Ties(timetable), asked) catch refusal {
+  shifts = moves.least_shifts(timetable, Ties(timetable), asked, :any_second) catch refusal {
     fail Rejection { messages: render.refusal(timetable, refusal) }
   }
 

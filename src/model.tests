@@ -201,6 +201,52 @@ pub fn shifts_after(draft: Draft, asked: [(Int, Int)]) -> List<Int>? {
   })
 }
 
+// The draft with its times drawn closer together, so that they and the period have all kinds of
+// seconds.
+pub fn with_odd_seconds(draft: Draft) -> Draft {
+  start = draft.events.map(event => Int(event.time)).min() else return draft
+  Draft {
+    period: draft.period * 23 / 30,
+    events: draft.events.map(event => Event {
+      ..event,
+      time: i32(start + (event.time - start) * 23 / 30),
+    }),
+    gaps: draft.gaps.map(gap => Gap { ..gap, minimum: i32(Int(gap.minimum) * 23 / 30) }),
+    text: draft.text,
+  }
+}
+
+pub const for_ever = 1 << 50
+
+// Each event's shift after some moves with --whole-minutes, or none if they conflict. It mends one
+// broken gap at a time, by moving one end a second at a time until it's on a whole minute. A time
+// may end up out of range, and one that would never settle is shifted by `for_ever`.
+pub fn whole_minute_shifts(draft: Draft, asked: [(Int, Int)]) -> List<Int>? {
+  var shifts = List.filled(draft.events.size, 0), round = 0, has_moved = true
+  for (event, shift) in asked { shifts[event] = shift }
+  while has_moved {
+    (has_moved, round) = (false, round + 1)
+    for gap in draft.gaps {
+      (first, second) = (draft.events[gap.from].time, draft.events[gap.to].time)
+      lack = (first + shifts[gap.from] + gap.minimum)
+        - (second + shifts[gap.to] + gap.repeats * draft.period)
+      if lack <= 0 { continue }
+      (event, way) = if shifts[gap.from] > 0 { (Int(gap.to), 1) } else { (Int(gap.from), -1) }
+      is_held = draft.events[event].is_fixed or asked.any(move => move.0 == event)
+      if is_held or way * shifts[event] < 0 { return none }
+
+      shifts[event] += way * lack
+      while (draft.events[event].time + shifts[event]) % 60 != 0 { shifts[event] += way }
+
+      // By now, every chain of gaps that doesn't go round a loop has been followed to its end.
+      if round > draft.events.size { shifts[event] = way * for_ever }
+      has_moved = true
+    }
+  }
+
+  shifts
+}
+
 pub fn shifted(draft: Draft, shifts: [Int]) -> Draft {
   var events = copy draft.events
   for at, edit event in events { event.time = i32(event.time + shifts[at]) }

@@ -9,13 +9,26 @@ pub type Shift = i32 where -max_seconds <= it <= max_seconds
 
 pub data Move { event: Size, shift: Shift }
 
+// Where an event that's pushed may land.
+pub type Landing = any_second | whole_minute
+
+// A shift that would take a time out of range. It's none if the event is pushed without end.
+pub data Overrun { event: Size, shift: Int? }
+
 pub type Refusal =
   | fixed(event: Size)
-  | conflict(moved: Size, other: Size)  // `other` is named too, or else fixed
-  | out_of_range(needed: List<Move>)
+  // `other` is named too, or else fixed. On whole minutes, it may be `moved` itself.
+  | conflict(moved: Size, other: Size)
+  | out_of_range(needed: List<Overrun>)
 
-// Whether the shifted timetable keeps every gap and fixed time, and makes the moves exactly.
-pub spec fn is_answer(timetable: Timetable, asked: [Move], shifts: [Shift]) -> Bool {
+// Whether the shifted timetable keeps every gap and fixed time, and makes the moves exactly. On
+// whole minutes, each other time that moves has to land on one.
+pub spec fn is_answer(
+  timetable: Timetable,
+  asked: [Move],
+  landing: Landing,
+  shifts: [Shift],
+) -> Bool {
   shifts.size == timetable.events.size
     and (every gap in timetable.gaps {
       timetable.events[gap.from].time + shifts[gap.from] + gap.minimum
@@ -24,23 +37,31 @@ pub spec fn is_answer(timetable: Timetable, asked: [Move], shifts: [Shift]) -> B
     and (every e, event in timetable.events {
       0 <= event.time + shifts[e] <= 168 * 3600 and (shifts[e] == 0 or not event.is_fixed)
     })
-    and every move in asked {
+    and (every move in asked {
       move.event < shifts.size and shifts[move.event] == move.shift
-    }
+    })
+    and (landing is :any_second or every e, event in timetable.events {
+      shifts[e] == 0 or (event.time + shifts[e]) % 60 == 0 or any move in asked { move.event == e }
+    })
 }
 
-pub spec fn is_possible(timetable: Timetable, asked: [Move]) -> Bool {
+pub spec fn is_possible(timetable: Timetable, asked: [Move], landing: Landing) -> Bool {
   opaque
 
-  any shifts: [Shift] { is_answer(timetable, asked, shifts) }
+  any shifts: [Shift] { is_answer(timetable, asked, landing, shifts) }
 }
 
 // Whether it's an answer, and every other shifts each event at least as far the same way.
-pub spec fn is_least(timetable: Timetable, asked: [Move], shifts: [Shift]) -> Bool {
+pub spec fn is_least(
+  timetable: Timetable,
+  asked: [Move],
+  landing: Landing,
+  shifts: [Shift],
+) -> Bool {
   opaque
 
-  is_answer(timetable, asked, shifts) and every other: [Shift] {
-    if is_answer(timetable, asked, other) {
+  is_answer(timetable, asked, landing, shifts) and every other: [Shift] {
+    if is_answer(timetable, asked, landing, other) {
       every e in 0..shifts.size { is_within(shifts[e], other[e]) }
     }
   }
@@ -73,13 +94,18 @@ pub fn Ties.new(timetable: Timetable) -> Ties {
 }
 
 // Returns each event's shift, or fails with a Refusal.
-pub fn least_shifts(timetable: Timetable, ties: Ties, asked: [Move]) -> List<Shift> {
+pub fn least_shifts(
+  timetable: Timetable,
+  ties: Ties,
+  asked: [Move],
+  landing: Landing,
+) -> List<Shift> {
   proved require asked.all_distinct(move => move.event), ties.are_of(timetable)
-  claim if succeeds { is_least(timetable, asked, result) }
-  claim if fails { not is_possible(timetable, asked) }
+  claim if succeeds { is_least(timetable, asked, landing, result) }
+  claim if fails { not is_possible(timetable, asked, landing) }
 
-  // A single move shifts nothing the other way, or further than itself.
-  claim if succeeds { is_bounded(asked, result) }
+  // Unless it's rounded, a single move shifts nothing the other way, or further than itself.
+  claim if succeeds and landing is :any_second { is_bounded(asked, result) }
 
   var spread = Spread {
     shifts: List.filled(timetable.events.size, 0),
@@ -87,96 +113,125 @@ pub fn least_shifts(timetable: Timetable, ties: Ties, asked: [Move]) -> List<Shi
   }
 
   for done, move in asked {
-    invariant spread.is_sound(timetable, asked, done)
+    invariant spread.is_sound(timetable, asked, landing, done)
     invariant every i in done..asked.size {
       asked[i].event >= spread.shifts.size or spread.shifts[asked[i].event] == 0
     }
 
     if move.shift != 0 and timetable.events[move.event].is_fixed { fail Refusal.fixed(move.event) }
-    spread.set(move, u32(move.event))
+    event = u32(move.event)
+    spread.set(Push { event, shift: move.shift, landmark: event, depth: 0 }, event)
   }
 
-  // The furthest move goes first, as in Dijkstra's method, so each event pushes just once.
-  while spread.waiting.pop(is_further) is some(move) {
-    invariant spread.is_sound(timetable, asked, asked.size)
+  // The furthest goes first, as in Dijkstra's method, so each event pushes just once. But rounding
+  // can take an event further than what pushed it, and then it may push once for each minute.
+  while spread.waiting.pop(is_further) is some(push) {
+    invariant spread.is_sound(timetable, asked, landing, asked.size)
     invariant every at in 0..timetable.gaps.size { spread.covers(timetable, at) }
 
-    if move.shift == 0 or move.shift != spread.shifts[move.event] { continue }
-    side = if move.shift > 0 { ties.after[move.event][..] } else { ties.before[move.event][..] }
+    if push.shift == 0 or push.shift != spread.shifts[push.event] { continue }
+    side = if push.shift > 0 { ties.after[push.event][..] } else { ties.before[push.event][..] }
     for done, tie in side {
       invariant every at in 0..timetable.gaps.size {
         spread.covers(timetable, at)
-          or any j in done..side.size { side[j].is_gap(timetable, at, move.event, move.shift > 0) }
+          or any j in done..side.size { side[j].is_gap(timetable, at, push.event, push.shift > 0) }
       }
 
-      spread.push(timetable, move, tie, proof_only(asked))
+      spread.pass_on(timetable, push, tie, landing, proof_only(asked))
     }
   }
 
   check_range(timetable, spread.shifts)
-  take spread.shifts
+  spread.shifts.map(shift => Shift(shift))
 }
 
 const no_event = u32.max_value()
 
+// The shift of an event that a loop pushes further each time round. No slack absorbs it.
+const endless = 1 << 30
+
+// A shift that may yet prove to be out of range.
+type WideShift = i32 where -endless <= it <= endless
+
+// The last of a chain of `depth` pushes from a named event. If the chain comes back to push its
+// `landmark`, it would go round for ever. As in Brent's method, the landmark is the event that it
+// reached when its depth last doubled.
+data Push { event: u32, shift: WideShift, landmark: u32, depth: u32 }
+
 data Spread {
-  shifts: List<Shift>,
+  shifts: List<WideShift>,
   causes: List<u32>,             // the named event behind each shift, which for those is itself
-  waiting: Heap<Move> = Heap(),  // the shifts that haven't been passed on yet
+  waiting: Heap<Push> = Heap(),  // the shifts that haven't been passed on yet
 }
 
-fn is_further(move: Move, other: Move) -> Bool { move.shift.abs() > other.shift.abs() }
+fn is_further(push: Push, other: Push) -> Bool { push.shift.abs() > other.shift.abs() }
 
-inline fn Spread.set(edit self, move: Move, cause: u32) {
-  @shifts[move.event] = move.shift
-  @causes[move.event] = cause
-  @waiting.push(move, is_further)
+inline fn Spread.set(edit self, push: Push, cause: u32) {
+  @shifts[push.event] = push.shift
+  @causes[push.event] = cause
+  @waiting.push(push, is_further)
 }
 
-// Passes on the part of a move that a gap's slack doesn't absorb.
-inline fn Spread.push(
+// Passes on the part of a shift that a gap's slack doesn't absorb.
+inline fn Spread.pass_on(
   edit self,
   timetable: Timetable,
-  move: Move,
+  push: Push,
   tie: Tie,
+  landing: Landing,
   asked: ProofOnly<List<Move>>,
 ) {
-  proved require @is_sound(timetable, asked, asked.size)
-  proved require move.shift != 0, move.event < @shifts.size, @shifts[move.event] == move.shift
+  proved require @is_sound(timetable, asked, landing, asked.size)
+  proved require push.shift != 0, push.event < @shifts.size, @shifts[push.event] == push.shift
   proved require any at in 0..timetable.gaps.size {
-    tie.is_gap(timetable, at, move.event, move.shift > 0)
+    tie.is_gap(timetable, at, push.event, push.shift > 0)
   }
 
-  claim if fails { not is_possible(timetable, asked) }
-  claim @is_sound(timetable, asked, asked.size), @shifts[move.event] == move.shift
+  claim if fails { not is_possible(timetable, asked, landing) }
+  claim @is_sound(timetable, asked, landing, asked.size), @shifts[push.event] == push.shift
   claim if succeeds {
     every at in 0..timetable.gaps.size {
-      if (old self).covers(timetable, at) or tie.is_gap(timetable, at, move.event, move.shift > 0) {
+      if (old self).covers(timetable, at) or tie.is_gap(timetable, at, push.event, push.shift > 0) {
         @covers(timetable, at)
       }
     }
   }
 
-  way = if move.shift > 0 { 1 } else { -1 }
-  needed = way * move.shift - tie.slack
+  way = if push.shift > 0 { 1 } else { -1 }
+  needed = if way * push.shift == endless { endless } else { way * push.shift - tie.slack }
   so_far = way * @shifts[tie.other]
   if needed <= so_far { return }
 
-  (cause, rival) = (@causes[move.event], @causes[tie.other])
+  (cause, rival) = (@causes[push.event], @causes[tie.other])
   if timetable.events[tie.other].is_fixed { fail Refusal.conflict(cause, tie.other) }
   if rival == tie.other or so_far < 0 { fail Refusal.conflict(cause, rival) }
-  @set(Move { event: tie.other, shift: i32(way * needed) }, cause)
+
+  distance = match landing {
+    :any_second => needed
+    :whole_minute if tie.other == push.landmark => endless
+    :whole_minute => min(to_whole_minute(timetable.events[tie.other].time, way, needed), endless)
+  }
+
+  (event, depth) = (u32(tie.other), push.depth + 1)
+  landmark = if depth.is_power_of_two() { event } else { push.landmark }
+  @set(Push { event, shift: i32(way * distance), landmark, depth }, cause)
 }
 
-fn check_range(timetable: Timetable, shifts: [Shift]) {
+// How far a time goes to reach a whole minute that's at least `distance` away. `way` is 1 for
+// later, and -1 for earlier.
+fn to_whole_minute(time: Int, way: Int, distance: Int) -> Int {
+  (way * time + distance).round_up(60) - way * time
+}
+
+fn check_range(timetable: Timetable, shifts: [WideShift]) {
   proved require shifts.size == timetable.events.size
   claim succeeds
     == every e, event in timetable.events { 0 <= event.time + shifts[e] <= max_seconds }
 
-  var outside = List<Move>()
+  var outside = List<Overrun>()
   for event, shift in shifts {
     if shift != 0 and not (0 <= timetable.events[event].time + shift <= max_seconds) {
-      outside.push(Move { event, shift })
+      outside.push(Overrun { event, shift: if shift.abs() == endless { none } else { shift } })
     }
   }
 

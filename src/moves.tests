@@ -1,9 +1,13 @@
 import ./model { Scale }
 import ./rejection
 
-fn shifts_for(timetable: Timetable, asked: [(Int, Int)]) -> List<Int> {
+fn shifts_for(
+  timetable: Timetable,
+  asked: [(Int, Int)],
+  landing: Landing = :any_second,
+) -> List<Int> {
   all = asked.map(((event, shift)) => Move { event, shift: i32(shift) })
-  least_shifts(timetable, Ties(timetable), all).map(shift => Int(shift))
+  least_shifts(timetable, Ties(timetable), all, landing).map(shift => Int(shift))
 }
 
 test "moves are made or refused as the plain version says, and a refusal's reason is true" (
@@ -38,8 +42,9 @@ fn check_moves(timetable: Timetable, asked: [(Int, Int)]) {
         pair = asked.filter(move => move.0 == moved or move.0 == other)
         expect moved != other and model.shifts_after(alone, pair) is none
       }
-      :out_of_range(needed) => for move in needed {
-        expect not (0 <= draft.events[move.event].time + move.shift <= 168 * 3600)
+      :out_of_range(needed) => for overrun in needed {
+        expect overrun.shift is some(shift)
+          and not (0 <= draft.events[overrun.event].time + shift <= 168 * 3600)
       }
     }
 
@@ -75,7 +80,98 @@ test "a move of nothing holds an event still, even a fixed one" {
 test "a time may reach 0:00 or 168:00, but not pass it" {
   timetable = rejection.accept(three_stops)
   expect shifts_for(timetable, [(2, -180)]) == [-60, -120, -180]
-  expect shifts_for(timetable, [(2, -181)]) fails :out_of_range([Move { event: 0, shift: -61 }])
+  expect shifts_for(timetable, [(2, -181)]) fails :out_of_range([Overrun { event: 0, shift: -61 }])
   expect shifts_for(timetable, [(1, 604_200)]) == [0, 604_200, 604_140]
-  expect shifts_for(timetable, [(1, 604_201)]) fails :out_of_range([Move { event: 2, .. }])
+  expect shifts_for(timetable, [(1, 604_201)]) fails :out_of_range([Overrun { event: 2, .. }])
+}
+
+test "on whole minutes, times and refusals are those of the plain version" (
+  scale: Scale,
+  seed: u64,
+  has_odd_seconds: Bool,
+  drawn: [(u8, i8); 3],
+) {
+  draft = model.any_movable_draft(scale, seed)
+  timetable = Timetable(if has_odd_seconds { model.with_odd_seconds(draft) } else { draft })
+  for unit in [1, 30] {
+    var asked = List<(Int, Int)>()
+    for (number, size) in drawn {
+      event = Int(number) % scale.events
+      if asked.any(move => move.0 == event) { continue }
+      asked.push((event, Int(size) / unit * unit))
+      check_whole_minutes(timetable, asked)
+    }
+  }
+}
+
+fn check_whole_minutes(timetable: Timetable, asked: [(Int, Int)]) {
+  draft = model.as_draft(timetable)
+  if asked.any(move => move.1 != 0 and draft.events[move.0].is_fixed) {
+    expect shifts_for(timetable, asked, :whole_minute) fails :fixed(_)
+    return
+  }
+
+  expected = model.whole_minute_shifts(draft, asked) else {
+    expect shifts_for(timetable, asked, :whole_minute) fails :conflict(_, _)
+    return
+  }
+
+  var outside = List<Overrun>()
+  for event, shift in expected {
+    if 0 <= draft.events[event].time + shift <= 168 * 3600 { continue }
+    outside.push(Overrun { event, shift: if shift.abs() == model.for_ever { none } else { shift } })
+  }
+
+  shifts = shifts_for(timetable, asked, :whole_minute) catch refusal {
+    expect refusal == :out_of_range(outside) and not outside.is_empty()
+    return
+  }
+
+  expect shifts == expected and outside.is_empty()
+}
+
+test "an event pushes others from its rounded time, which a fixed or named time may not allow" {
+  free = three_stops.replace("4m", "4m50s")
+  expect shifts_for(rejection.accept(free), [(0, 11)], :whole_minute) == [11, 60, 60]
+  expect shifts_for(rejection.accept(free), [(2, -11)], :whole_minute) == [-60, -60, -11]
+  expect shifts_for(rejection.accept(free), [(0, 11), (2, 50)], :whole_minute) == [11, 60, 50]
+  expect shifts_for(rejection.accept(free), [(0, 11), (2, 49)], :whole_minute) fails :conflict(0, 2)
+
+  fixed = rejection.accept(free.replace("0:11", "0:11 fixed"))
+  expect shifts_for(fixed, [(0, 11)]) == [11, 1, 0]
+  expect shifts_for(fixed, [(0, 11)], :whole_minute) fails :conflict(0, 2)
+}
+
+test "rounding may take an event further than the longest move" {
+  timetable = rejection.accept("repeat 1h\ndepart a 0:00\ndepart b 0:00:30\ngap a b 30s")
+  expect shifts_for(timetable, [(0, 604_770)], :whole_minute) == [604_770, 604_770]
+  expect shifts_for(timetable, [(0, 604_800)], :whole_minute) fails :out_of_range([
+    Overrun { event: 1, shift: 604_830 },
+  ])
+}
+
+// The loop of b and c has no slack, and they can't both be on whole minutes.
+const tight_loop = """
+  repeat 10m
+  depart a 9:00
+  depart b 9:01
+  arrive c 9:05:30
+  depart d 23:00
+  gap a b 1m
+  gap b c 4m30s
+  gap c b 5m30s +1
+  gap c d 1m
+  """
+
+test "a loop that can't be on whole minutes is refused, but only if it's pushed" {
+  timetable = rejection.accept(tight_loop)
+  expect shifts_for(timetable, [(0, 1)], :whole_minute) fails :out_of_range([
+    Overrun { event: 1, shift: none },
+    Overrun { event: 2, shift: none },
+    Overrun { event: 3, shift: none },
+  ])
+  expect shifts_for(timetable, [(0, -1)], :whole_minute) == [-1, 0, 0, 0]
+  expect shifts_for(timetable, [(0, 1), (3, 0)], :whole_minute) fails :conflict(0, 3)
+  expect shifts_for(timetable, [(1, 60)], :whole_minute) fails :conflict(1, 1)
+  expect shifts_for(timetable, [(1, 30)], :whole_minute) == [0, 30, 30, 0]
 }

@@ -126,6 +126,10 @@ pub fn moved_file(timetable: Timetable, shifts: [Shift]) -> Text {
 pub fn refusal(timetable: Timetable, refused: Refusal) -> List<Text> {
   match refused {
     :fixed(event) => ["{timetable.name(event)} is fixed, so it can't be moved"]
+    :conflict(moved, other) if moved == other => [
+      "the move of {timetable.name(moved)} conflicts with itself: "
+        + "a loop of gaps back to it has too little slack for whole minutes",
+    ]
     :conflict(moved, other) => {
       rival = if timetable.events[other].is_fixed { "fixed time" } else { "move" }
       [
@@ -133,15 +137,19 @@ pub fn refusal(timetable: Timetable, refused: Refusal) -> List<Text> {
           + "the gaps between them have too little slack",
       ]
     }
-    :out_of_range(needed) => needed.map(move => {
-      time = timetable.events[move.event].time + move.shift
+    :out_of_range(needed) => needed.map(overrun => {
+      name = timetable.name(overrun.event)
+      shift = overrun.shift
+        else return "{name} would be pushed without end: a loop of gaps has too little slack for whole minutes"
+
+      time = timetable.events[overrun.event].time + shift
       (excess, limit) = if time < 0 {
         (-time, "before 0:00")
       } else {
         (time - max_seconds, "after 168:00")
       }
 
-      "{timetable.name(move.event)} would have to be {length_text(excess)} {limit}"
+      "{name} would have to be {length_text(excess)} {limit}"
     })
   }
 }

@@ -30,7 +30,8 @@ spec fn Question.saves(self, move: Move, saves: Int) -> Bool {
 
   every shifts: [Shift] {
     every moved: Timetable {
-      if is_least(@timetable, [move], shifts) and is_shifted(@timetable, shifts, moved) {
+      if is_least(@timetable, [move], :any_second, shifts)
+          and is_shifted(@timetable, shifts, moved) {
         saves == @total(@timetable) - @total(moved)
       }
     }
@@ -39,7 +40,7 @@ spec fn Question.saves(self, move: Move, saves: Int) -> Bool {
 
 // Whether the move is refused, or is listed, or saves no more than `limit`.
 spec fn Question.accounts_for(self, move: Move, listed: [Proposal], limit: Int) -> Bool {
-  not is_possible(@timetable, [move])
+  not is_possible(@timetable, [move], :any_second)
     or (any proposal in listed { proposal.move == move })
     or any saves: Int { @saves(move, saves) and saves <= limit }
 }
@@ -59,7 +60,7 @@ pub fn Retiming.new(
   // Each listed move is allowed, and saves just what it's said to.
   claim every proposal in result.best_first {
     proposal.move.shift.abs() == length
-      and is_possible(timetable, [proposal.move])
+      and is_possible(timetable, [proposal.move], :any_second)
       and question.saves(proposal.move, proposal.saves)
       and proposal.saves > 0
   }
@@ -159,10 +160,14 @@ fn helpful(
   for done, move in trials {
     invariant every made in allowed { made.is_right(timetable) and trials.has(made.move) }
     invariant every i in 0..done {
-      not is_possible(timetable, [trials[i]]) or any made in allowed { made.move == trials[i] }
+      not is_possible(timetable, [trials[i]], :any_second)
+        or any made in allowed { made.move == trials[i] }
     }
 
-    shifts = moves.least_shifts(timetable, ties, [move]) catch moves.Refusal(_) { continue }
+    shifts = moves.least_shifts(timetable, ties, [move], :any_second) catch moves.Refusal(_) {
+      continue
+    }
+
     allowed.push(Made { move, shifts })
   }
 

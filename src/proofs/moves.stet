@@ -38,7 +38,13 @@ pub spec fn is_bounded(asked: [Move], shifts: [Shift]) -> Bool {
 }
 
 // Whether the first `count` moves have been made, and nothing that they don't force.
-spec fn Spread.is_sound(self, timetable: Timetable, asked: [Move], count: Int) -> Bool {
+spec fn Spread.is_sound(
+  self,
+  timetable: Timetable,
+  asked: [Move],
+  landing: Landing,
+  count: Int,
+) -> Bool {
   @shifts.size == timetable.events.size
     and @causes.size == @shifts.size
     and count <= asked.size
@@ -48,9 +54,11 @@ spec fn Spread.is_sound(self, timetable: Timetable, asked: [Move], count: Int) -
     })
     and (every e, event in timetable.events { @shifts[e] == 0 or not event.is_fixed })
     and (every e, cause in @causes { @shifts[e] == 0 or @causes.get(cause) == cause })
-    and is_bounded(asked, @shifts)
+    and (landing is :whole_minute
+      or asked.size != 1
+      or every shift in @shifts { is_within(shift, asked[0].shift) })
     and every other: [Shift] {
-      if is_answer(timetable, asked, other) {
+      if is_answer(timetable, asked, landing, other) {
         every e in 0..@shifts.size {
           is_within(@shifts[e], other[e]) and (@causes[e] != e or @shifts[e] == other[e])
         }
@@ -61,7 +69,7 @@ spec fn Spread.is_sound(self, timetable: Timetable, asked: [Move], count: Int) -
 spec fn Spread.is_waiting(self, event: Int) -> Bool {
   require 0 <= event < @shifts.size
 
-  any move in @waiting.items() { move.event == event and move.shift == @shifts[event] }
+  any push in @waiting.items() { push.event == event and push.shift == @shifts[event] }
 }
 
 // Whether the gap at this position is kept, or else will be looked at again.

@@ -15,14 +15,14 @@ spec fn Question.is_answered_by(self, exposures: [Exposure], reach: Int) -> Bool
 }
 
 spec fn Question.is_helped_by(self, proposal: Proposal) -> Bool {
-  is_possible(@timetable, [proposal.move])
+  is_possible(@timetable, [proposal.move], :any_second)
     and @saves(proposal.move, proposal.saves)
     and proposal.saves > 0
 }
 
 spec fn Made.is_right(self, timetable: Timetable) -> Bool {
   @shifts.size == timetable.events.size
-    and is_least(timetable, [@move], @shifts)
+    and is_least(timetable, [@move], :any_second, @shifts)
     and moves.is_bounded([@move], @shifts)
 }
 
@@ -31,11 +31,11 @@ proof fn saves_truly(question: Question, exposures: [Exposure], made: Made, save
     question.is_answered_by(exposures, made.move.shift.abs())
   require saves
     == exposures.sum(exposed => exposed.total) - exposure.total_after(exposures, made.shifts)
-  claim is_possible(question.timetable, [made.move]), question.saves(made.move, saves)
+  claim is_possible(question.timetable, [made.move], :any_second), question.saves(made.move, saves)
 
   // So these are the shifts that `move` makes too.
   prove every shifts: [Shift] {
-    if is_least(question.timetable, [made.move], shifts) { shifts == made.shifts }
+    if is_least(question.timetable, [made.move], :any_second, shifts) { shifts == made.shifts }
   }
 }
 
