@@ -42,9 +42,11 @@ Lengths are whole seconds, written like `90s` or `1h4m30s`. Lengths and times go
 
 **`trams chains FILE [--repeats 1]`** prints a CSV table of the longest chain of required time, in seconds, from each event (a row) to each event (a column) that many repeats later, up to a week. A blank means that there's no chain.
 
-**`trams move FILE EVENT=+2m EVENT=-30s...`** moves each of those events later or earlier by exactly that much, in every repeat, and `+0s` holds one still. Every other event moves as little as keeps every gap. It prints the file as it was, except that each time that moved is written like `09:02:00`. It refuses, and names the events, if two named or fixed times conflict, if a fixed time is to be moved, or if a time would fall before 0:00 or after 168:00.
+**`trams move FILE EVENT=+2m EVENT=-30s... [--whole-minutes]`** moves each of those events later or earlier by exactly that much, in every repeat, and `+0s` holds one still. Every other event moves as little as keeps every gap. It prints the file as it was, except that each time that moved is written like `09:02:00`. It refuses, and names the events, if two named or fixed times conflict, if a fixed time is to be moved, or if a time would fall before 0:00 or after 168:00.
 
-**`trams retime FILE EVENT=5m... [--by 1m] [--for 24h] [--separately]`** takes incidents and `--for` as `delay` does. It tries moving each event earlier and later by `--by`, one move at a time, as `move` would. Then it lists the ten allowed moves that would save departures the most lateness, counted against the new times. An incident is as late against its event's new time as against the old. Ties go to fewer other events moved, then to the event that's first in the file, then to the move earlier. With `--separately`, each incident happens alone on its own day, and the days' totals are added. The last column can be given to `move`, after `--` if it begins with `-`.
+With `--whole-minutes`, each event that has to move, and that you didn't name, goes on the same way until its time is a whole minute, and pushes others from there. So `5-malvern=-1m` puts `5-malvern-in` at 14:16:00, not 14:16:30. Named events still move by exactly what you asked, and times that don't move keep their seconds. Rounding uses up slack, so a move that's allowed without the option may be refused with it: it may reach a fixed or named time, or a loop of gaps may have too little slack for whole minutes.
+
+**`trams retime FILE EVENT=5m... [--by 1m] [--for 24h] [--separately]`** takes incidents and `--for` as `delay` does. It tries moving each event earlier and later by `--by`, one move at a time, as `move` would without `--whole-minutes`. Then it lists the ten allowed moves that would save departures the most lateness, counted against the new times. An incident is as late against its event's new time as against the old. Ties go to fewer other events moved, then to the event that's first in the file, then to the move earlier. With `--separately`, each incident happens alone on its own day, and the days' totals are added. The last column can be given to `move`, after `--` if it begins with `-`.
 
 The exit code is 1 for a rejected timetable or a refused move, 2 for a wrong argument or a file that can't be read, 3 if output was lost, and 141 if its reader stopped early, as `head` does.
 

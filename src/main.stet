@@ -8,7 +8,7 @@ import ./chains_csv
 import ./forecast { Forecast, Incident }
 import ./loops
 import ./margins
-import ./moves { Move, Shift, Ties }
+import ./moves { Landing, Move, Shift, Ties }
 import ./rejection { Rejection }
 import ./render
 import ./retiming { Retiming }
@@ -25,7 +25,7 @@ type Command =
   // print the longest chain between every two events, as CSV in seconds
   | chains(timetable: cli.FileOrDash, ChainsOptions)
   // make moves, each as EVENT=+2m or EVENT=-30s, and print the new timetable
-  | move(timetable: cli.FileOrDash, moves: TypedMoves)
+  | move(timetable: cli.FileOrDash, moves: TypedMoves, MoveOptions)
   // list the moves that would most cut the lateness after incidents, each as EVENT=5m
   | retime(timetable: cli.FileOrDash, incidents: Holdups, RetimeOptions)
 
@@ -47,6 +47,11 @@ data ChainsOptions {
   repeats: Repeats = 1,  // how many repeats later the chains end
 }
 
+data MoveOptions {
+  // put each time that's pushed, and isn't named, on a whole minute
+  whole_minutes: Bool,
+}
+
 data RetimeOptions {
   // how far to move each event, earlier and later
   length: Length = Length { seconds: 60 },
@@ -60,6 +65,7 @@ Command is cli.Cli
 ReportOptions is cli.Cli { late as "--late LENGTH" }
 DelayOptions is cli.Cli { horizon as "--for LENGTH", extra as "--slack LENGTH" }
 ChainsOptions is cli.Cli { repeats as "--repeats N" }
+MoveOptions is cli.Cli
 RetimeOptions is cli.Cli { length as "--by LENGTH", horizon as "--for LENGTH" }
 
 data Length { seconds: Seconds }
@@ -194,7 +200,7 @@ fn print_chains(timetable: Timetable, options: ChainsOptions) {
   with_output(() => chains_csv.write(timetable, options.repeats, print))
 }
 
-fn make_moves(timetable: Timetable, typed: [TypedMove]) {
+fn make_moves(timetable: Timetable, typed: [TypedMove], options: MoveOptions) {
   var asked = List<Move>()
   for move in typed {
     event = find_event(timetable, move.name)
@@ -205,7 +211,8 @@ fn make_moves(timetable: Timetable, typed: [TypedMove]) {
     asked.push(Move { event, shift: move.shift })
   }
 
-  shifts = moves.least_shifts(timetable, Ties(timetable), asked, :any_second) catch refusal {
+  landing: Landing = if options.whole_minutes { :whole_minute } else { :any_second }
+  shifts = moves.least_shifts(timetable, Ties(timetable), asked, landing) catch refusal {
     fail Rejection { messages: render.refusal(timetable, refusal) }
   }
 
@@ -232,7 +239,7 @@ fn run(command: Command) {
     :report(file, options) => report(load(file), options)
     :delay(file, holdups, options) => delay(load(file), holdups, options)
     :chains(file, options) => print_chains(load(file), options)
-    :move(file, typed) => make_moves(load(file), typed)
+    :move(file, typed, options) => make_moves(load(file), typed, options)
     :retime(file, holdups, options) => retime(load(file), holdups, options)
   }
 }

@@ -438,6 +438,110 @@ test "the printed timetable is the file as it was written, with the plain versio
   })
 }
 
+test "--whole-minutes takes a time that's pushed earlier back to the minute before" with scenarios {
+  stdout = malvern.utf8_lossy().replace("14:00", "13:59:00").replace("14:17", "14:16:00")
+  with_tool(() => {
+    expect run_command("move malvern 5-malvern=-1m --whole-minutes") == CommandResult { stdout }
+    expect run_command("move malvern 5-malvern=-1m").stdout
+      == stdout.replace("14:16:00", "14:16:30")
+  })
+}
+
+fn with_seconds(out: Str = "9:00", mid: Str = "9:08:20", terminus: Str = "9:17:45") -> Text {
+  """
+    # One tram, and another that follows it
+    repeat 30m
+    depart out   {out}
+    depart mid   {mid}
+    arrive in    {terminus}  # at the terminus
+    depart other 9:12
+    gap out mid   7m     "running time"
+    gap mid in    7m30s  "running time"
+    gap in  out   3m +1  "turn the tram"
+    gap mid other 1m     "shared track"
+
+    """
+}
+
+test "it's the new time that's whole, and named or unmoved times keep their seconds"
+    with scenarios {
+  input = with_seconds()
+  with_tool(() => {
+    expect run_command("move - out=+1m21s --whole-minutes", input: input)
+      == CommandResult { stdout: with_seconds("09:01:21", "09:09:00") }
+    expect run_command("move - out=+1m21s", input: input)
+      == CommandResult { stdout: with_seconds("09:01:21", "09:08:21") }
+    expect run_command("move - out=+2m --whole-minutes", input: input)
+      == CommandResult { stdout: with_seconds("09:02:00", "09:09:00") }
+    expect run_command("move - in=-2m20s --whole-minutes", input: input)
+      == CommandResult { stdout: with_seconds(mid: "09:07:00", terminus: "09:15:25") }
+  })
+}
+
+const turning = """
+  repeat 20m
+  arrive in   9:56
+  depart out  9:59
+  depart back 10:08 fixed
+  arrive end  9:43
+  gap in  out  2m30s   "turn the tram"
+  gap out back 6m      "running time"
+  gap out end  3m45s +1 "driver changes"
+
+  """
+
+test "a rounded time pushes others across repeats, and a fixed time stays fixed" with scenarios {
+  stdout =
+    turning.replace("9:56", "09:57:15").replace("9:59", "10:00:00").replace("9:43", "09:44:00")
+  with_tool(() => {
+    expect run_command("move - in=+1m15s --whole-minutes", input: turning)
+      == CommandResult { stdout }
+    expect run_command("move - back=+1m --whole-minutes", input: turning)
+      == refused(1, "back is fixed, so it can't be moved")
+  })
+}
+
+fn round_trip(a: Str, b: Str, c: Str, d: Str) -> Text {
+  "repeat 30m\ndepart a {a}\ndepart b {b}\ndepart c {c}\narrive d {d}\n"
+    + "gap a b 4m50s\ngap b c 5m\ngap c d 4m50s\ngap d a 2m +1\n"
+}
+
+test "times can be rounded both ways at once" with scenarios {
+  input = round_trip("9:00", "9:05", "9:15", "9:20")
+  with_tool(() => {
+    expect run_command("move - b=-30s c=+1m30s --whole-minutes", input: input)
+      == CommandResult { stdout: round_trip("08:59:00", "09:04:30", "09:16:30", "09:22:00") }
+  })
+}
+
+test "a loop with too little slack for whole minutes is refused, and its events are named"
+    with scenarios {
+  input = "repeat 10m\ndepart a 9:00\ndepart b 9:01\narrive c 9:05:30\ndepart d 9:10\n"
+    + "gap a b 1m\ngap b c 4m30s\ngap c b 5m30s +1\ngap c d 4m30s"
+  no_end = "would be pushed without end: a loop of gaps has too little slack for whole minutes"
+  with_tool(() => {
+    expect run_command("move - b=+1m --whole-minutes", input: input) == refused(
+      1,
+      "the move of b conflicts with itself: a loop of gaps back to it has too little slack for whole minutes",
+    )
+    expect run_command("move - a=+1s --whole-minutes", input: input)
+      == refused(1, "b {no_end}\ntrams: c {no_end}\ntrams: d {no_end}")
+    expect run_command("move - d=-1s --whole-minutes", input: input)
+      == refused(1, "a {no_end}\ntrams: b {no_end}\ntrams: c {no_end}")
+  })
+}
+
+test "--whole-minutes takes no value, and belongs to move alone" with scenarios {
+  with_tool(() => {
+    expect run_command("move --help").stdout.contains("--whole-minutes")
+    expect run_command("move --whole-minutes shuttle out=+1s").exit_code == 0
+    expect run_command("move shuttle out=+1s --whole-minutes=true").exit_code == 2
+    for command in ["check -", "report -", "chains -", "delay - out=1m", "retime - out=1m"] {
+      expect run_command("{command} --whole-minutes", input: shuttle).exit_code == 2
+    }
+  })
+}
+
 test "retime lists the moves that would help, best first" with scenarios {
   with_tool(() => {
     expect run_command("retime malvern 5-malvern=5m") == printed("""
