@@ -18,6 +18,7 @@ LOADS = {  # name: command, options, whether the output is saved in a file
     "delay": ("delay", INCIDENTS, True),
     "delay, late all day": ("delay", ["r1-out-1-p1=3h"], True),
     "move": ("move", ["r1-out-1-p1=+30m"], True),
+    "move, whole minutes": ("move", ["r1-out-1-p1=+10s", "--whole-minutes"], True),
     "retime": ("retime", INCIDENTS, True),
     "retime by 30m": ("retime", [*INCIDENTS, "--by", "30m"], True),
     "chains 1": ("chains", [], True),

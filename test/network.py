@@ -1,5 +1,5 @@
 #!/usr/bin/env python3
-"""Tries rules 1 to 8 in NOTES.md on the built program, $PROGRAM, with a whole network.
+"""Tries rules 1 to 8 and 10 in NOTES.md on the built program, $PROGRAM, with a whole network.
 
 The expected answers come from the file as it's written, so they'd show an event or a gap that the
 program lost while it read or reordered them.
@@ -79,16 +79,29 @@ class Network:
         late = self.lateness(incidents, last_repeat)
         return sum(by for (event, _), by in late.items() if event in self.departures)
 
-    def move(self, event, shift):
-        """Mends one broken gap at a time, by moving one of its ends the same way."""
+    def move(self, event, shift, step=1):
+        """Mends one broken gap at a time, by moving an end the same way to a multiple of `step`.
+
+        Returns false if that would move the event itself again.
+        """
         self.time[event] += shift
         while broken := [gap for gap in self.gaps if self.slack(gap) < 0]:
             for gap in broken:
-                lack = max(-self.slack(gap), 0)
-                if shift > 0:
-                    self.time[gap.second] += lack
-                else:
-                    self.time[gap.first] -= lack
+                end, way = (gap.second, 1) if shift > 0 else (gap.first, -1)
+                if (lack := -self.slack(gap)) > 0:
+                    if end == event:
+                        return False
+                    self.time[end] += way * lack
+                    while self.time[end] % step:
+                        self.time[end] += way
+        return True
+
+    def text_with(self, moved):
+        def rewritten(line):
+            time = moved.get(line[2])
+            return line[0] if time is None else f"{line[1]}{time // 3600:02}:{time // 60 % 60:02}:{time % 60:02}"
+
+        return re.sub(r"^((?:depart|arrive) (\S+) )\S+", rewritten, self.text, flags=re.M)
 
     def least_slack(self, origin):
         """The least slack in a chain from `origin` to each event, by Dijkstra's method."""
@@ -147,17 +160,36 @@ def check_moves(network, days, *options):
     assert seconds(summary.split()[-3]) == before and len(table[2:]) == 10
     for saves, others_moved, move in map(str.split, table[2:]):
         event, signed = move.split("=")
-        network.move(event, seconds(signed) if signed[0] == "+" else -seconds(signed))
+        assert network.move(event, seconds(signed) if signed[0] == "+" else -seconds(signed))
         moved = {name: time for name, time in network.time.items() if time != written[name]}
         assert (before - total(), len(moved) - 1) == (seconds(saves), int(others_moved)), move
-
-        def rewritten(line):
-            time = moved.get(line[2])
-            return line[0] if time is None else f"{line[1]}{time // 3600:02}:{time // 60 % 60:02}:{time % 60:02}"
-
-        expected = re.sub(r"^((?:depart|arrive) (\S+) )\S+", rewritten, network.text, flags=re.M)
-        assert run(network.text, "move", move).stdout == expected, move
+        assert run(network.text, "move", move).stdout == network.text_with(moved), move
         network.time.update(written)
+
+
+def check_whole_minutes(network):
+    """Running times have only seconds of slack, so some moves go round a loop and come back."""
+    written, pushed, refused = dict(network.time), 0, 0
+    for event in list(written)[::401]:
+        for shift in -45, 45:
+            done = run(network.text, "move", f"{event}={shift:+}s", "--whole-minutes")
+            if network.move(event, shift, step=60):
+                moved = {name: time for name, time in network.time.items() if time != written[name]}
+                assert (done.returncode, done.stdout) == (0, network.text_with(moved)), event
+                pushed += len(moved) - 1
+            else:
+                assert (done.returncode, done.stdout) == (1, ""), event
+                assert f"{event} conflicts with itself" in done.stderr
+                refused += 1
+            network.time.update(written)
+    assert pushed > 0 and refused > 0
+
+    # This move isn't on any loop, so nothing stops the loops that it pushes.
+    with_feeder = network.text + "depart feeder 5:00\ngap feeder r1-out-1-p1 1h\n"
+    done = run(with_feeder, "move", "feeder=+1h", "--whole-minutes")
+    named = re.findall(r"^trams: (\S+) would be pushed without end", done.stderr, re.M)
+    assert (done.returncode, done.stdout) == (1, "")
+    assert sorted(named) == sorted(network.least_slack("r1-out-1-p1"))
 
 
 def check_moving_everything(network):
@@ -234,6 +266,7 @@ check_delay(whole)
 check_moves(whole, [INCIDENTS])
 check_moves(whole, [[incident] for incident in INCIDENTS], "--separately", "--by", "5m")
 check_moving_everything(whole)
+check_whole_minutes(whole)
 _, margins, tightest, _ = whole.run("report")
 check_margins(whole, margins[2:])
 check_loop(whole, tightest[2:])
