@@ -132,6 +132,7 @@ pub fn least_shifts(
     if push.shift == 0 or push.shift != spread.shifts[push.event] { continue }
     side = if push.shift > 0 { ties.after[push.event][..] } else { ties.before[push.event][..] }
     for done, tie in side {
+      invariant landing is :any_second or push.follows_landmark(timetable, asked, spread.shifts)
       invariant every at in 0..timetable.gaps.size {
         spread.covers(timetable, at)
           or any j in done..side.size { side[j].is_gap(timetable, at, push.event, push.shift > 0) }
@@ -183,12 +184,14 @@ inline fn Spread.pass_on(
 ) {
   proved require @is_sound(timetable, asked, landing, asked.size)
   proved require push.shift != 0, push.event < @shifts.size, @shifts[push.event] == push.shift
+  proved require landing is :any_second or push.follows_landmark(timetable, asked, @shifts)
   proved require any at in 0..timetable.gaps.size {
     tie.is_gap(timetable, at, push.event, push.shift > 0)
   }
 
   claim if fails { not is_possible(timetable, asked, landing) }
   claim @is_sound(timetable, asked, landing, asked.size), @shifts[push.event] == push.shift
+  claim landing is :any_second or push.follows_landmark(timetable, asked, @shifts)
   claim if succeeds {
     every at in 0..timetable.gaps.size {
       if (old self).covers(timetable, at) or tie.is_gap(timetable, at, push.event, push.shift > 0) {
@@ -214,7 +217,32 @@ inline fn Spread.pass_on(
 
   (event, depth) = (u32(tie.other), push.depth + 1)
   landmark = if depth.is_power_of_two() { event } else { push.landmark }
-  @set(Push { event, shift: i32(way * distance), landmark, depth }, cause)
+  next = Push { event, shift: i32(way * distance), landmark, depth }
+  prove every other: [Shift] {
+    if landing is :whole_minute and is_answer(timetable, asked, :whole_minute, other) {
+      excess = way * (other[push.event] - push.shift)
+      excess >= 0
+        and excess % 60 == 0
+        and way * other[event] >= needed + excess
+        and (timetable.events[event].time + other[event]) % 60 == 0
+    }
+  }
+
+  prove every other: [Shift] {
+    if landing is :whole_minute and is_answer(timetable, asked, :whole_minute, other) {
+      way * other[event] - to_whole_minute(timetable.events[event].time, way, needed)
+        >= way * (other[push.event] - push.shift)
+    }
+  }
+
+  prove if landing is :whole_minute {
+    every other: [Shift] {
+      if is_answer(timetable, asked, :whole_minute, other) { event != push.landmark }
+    }
+  }
+
+  @set(next, cause)
+  prove if landing is :whole_minute { next.follows_landmark(timetable, asked, @shifts) }
 }
 
 // How far a time goes to reach a whole minute that's at least `distance` away. `way` is 1 for

@@ -54,14 +54,43 @@ spec fn Spread.is_sound(
     })
     and (every e, event in timetable.events { @shifts[e] == 0 or not event.is_fixed })
     and (every e, cause in @causes { @shifts[e] == 0 or @causes.get(cause) == cause })
+    and (every e, cause in @causes {
+      cause != e or any move in asked { move.event == e }
+    })
+    and (landing is :any_second or every e, event in timetable.events {
+      @shifts[e] == 0
+        or @shifts[e].abs() == endless
+        or @causes[e] == e
+        or (event.time + @shifts[e]) % 60 == 0
+    })
     and (landing is :whole_minute
       or asked.size != 1
       or every shift in @shifts { is_within(shift, asked[0].shift) })
+    and (landing is :any_second
+      or every push in @waiting.items() { push.follows_landmark(timetable, asked, @shifts) })
     and every other: [Shift] {
       if is_answer(timetable, asked, landing, other) {
         every e in 0..@shifts.size {
           is_within(@shifts[e], other[e]) and (@causes[e] != e or @shifts[e] == other[e])
         }
+      }
+    }
+}
+
+// Whether an answer that takes the landmark further has to take this event as much further. So no
+// answer survives a push that goes on to take the landmark itself further.
+spec fn Push.follows_landmark(
+  self,
+  timetable: Timetable,
+  asked: [Move],
+  shifts: [WideShift],
+) -> Bool {
+  @event < shifts.size
+    and @landmark < shifts.size
+    and shifts.size == timetable.events.size
+    and every other: [Shift] {
+      if is_answer(timetable, asked, :whole_minute, other) {
+        other[@event].abs() - @shift.abs() >= other[@landmark].abs() - shifts[@landmark].abs()
       }
     }
 }
