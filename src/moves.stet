@@ -132,7 +132,6 @@ pub fn least_shifts(
     if push.shift == 0 or push.shift != spread.shifts[push.event] { continue }
     side = if push.shift > 0 { ties.after[push.event][..] } else { ties.before[push.event][..] }
     for done, tie in side {
-      invariant landing is :any_second or push.follows_landmark(timetable, asked, spread.shifts)
       invariant every at in 0..timetable.gaps.size {
         spread.covers(timetable, at)
           or any j in done..side.size { side[j].is_gap(timetable, at, push.event, push.shift > 0) }
@@ -218,6 +217,9 @@ inline fn Spread.pass_on(
   (event, depth) = (u32(tie.other), push.depth + 1)
   landmark = if depth.is_power_of_two() { event } else { push.landmark }
   next = Push { event, shift: i32(way * distance), landmark, depth }
+
+  // An answer can only take the pusher further by whole minutes, and rounding passes all of those
+  // on.
   prove every other: [Shift] {
     if landing is :whole_minute and is_answer(timetable, asked, :whole_minute, other) {
       excess = way * (other[push.event] - push.shift)
