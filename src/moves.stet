@@ -110,6 +110,11 @@ pub fn least_shifts(
   var spread = Spread {
     shifts: List.filled(timetable.events.size, 0),
     causes: List.filled(timetable.events.size, no_event),
+    trails: match landing {
+      :any_second => []
+      :whole_minute =>
+        List.filled_by(timetable.events.size, event => Trail { landmark: u32(event), depth: 0 })
+    },
   }
 
   for done, move in asked {
@@ -120,7 +125,7 @@ pub fn least_shifts(
 
     if move.shift != 0 and timetable.events[move.event].is_fixed { fail Refusal.fixed(move.event) }
     event = u32(move.event)
-    spread.set(Push { event, shift: move.shift, landmark: event, depth: 0 }, event)
+    spread.set(Push { event, shift: move.shift }, event)
   }
 
   // The furthest goes first, as in Dijkstra's method, so each event pushes just once. But rounding
@@ -153,14 +158,16 @@ const endless = 1 << 30
 // A shift that may yet prove to be out of range.
 type WideShift = i32 where -endless <= it <= endless
 
-// The last of a chain of `depth` pushes from a named event. If the chain comes back to push its
-// `landmark`, it would go round for ever. As in Brent's method, the landmark is the event that it
-// reached when its depth last doubled.
-data Push { event: u32, shift: WideShift, landmark: u32, depth: u32 }
+data Push { event: u32, shift: WideShift }
+
+// A chain of `depth` pushes from a named event. If it comes back to push its `landmark`, it would
+// go round for ever. As in Brent's method, that's the event it reached when its depth last doubled.
+data Trail { landmark: u32, depth: u32 }
 
 data Spread {
   shifts: List<WideShift>,
   causes: List<u32>,             // the named event behind each shift, which for those is itself
+  trails: List<Trail>,           // what led to each shift, which is only kept on whole minutes
   waiting: Heap<Push> = Heap(),  // the shifts that haven't been passed on yet
 }
 
@@ -183,14 +190,12 @@ inline fn Spread.pass_on(
 ) {
   proved require @is_sound(timetable, asked, landing, asked.size)
   proved require push.shift != 0, push.event < @shifts.size, @shifts[push.event] == push.shift
-  proved require landing is :any_second or push.follows_landmark(timetable, asked, @shifts)
   proved require any at in 0..timetable.gaps.size {
     tie.is_gap(timetable, at, push.event, push.shift > 0)
   }
 
   claim if fails { not is_possible(timetable, asked, landing) }
   claim @is_sound(timetable, asked, landing, asked.size), @shifts[push.event] == push.shift
-  claim landing is :any_second or push.follows_landmark(timetable, asked, @shifts)
   claim if succeeds {
     every at in 0..timetable.gaps.size {
       if (old self).covers(timetable, at) or tie.is_gap(timetable, at, push.event, push.shift > 0) {
@@ -208,20 +213,15 @@ inline fn Spread.pass_on(
   if timetable.events[tie.other].is_fixed { fail Refusal.conflict(cause, tie.other) }
   if rival == tie.other or so_far < 0 { fail Refusal.conflict(cause, rival) }
 
-  distance = match landing {
-    :any_second => needed
-    :whole_minute if tie.other == push.landmark => endless
-    :whole_minute => min(to_whole_minute(timetable.events[tie.other].time, way, needed), endless)
-  }
+  event = u32(tie.other)
+  if landing is :any_second { return @set(Push { event, shift: i32(way * needed) }, cause) }
 
-  (event, depth) = (u32(tie.other), push.depth + 1)
-  landmark = if depth.is_power_of_two() { event } else { push.landmark }
-  next = Push { event, shift: i32(way * distance), landmark, depth }
+  Trail { landmark, depth } = @trails[push.event]
+  rounded = to_whole_minute(timetable.events[event].time, way, needed)
 
-  // An answer can only take the pusher further by whole minutes, and rounding passes all of those
-  // on.
+  // An answer can only take the pusher further by whole minutes, and rounding passes those on.
   prove every other: [Shift] {
-    if landing is :whole_minute and is_answer(timetable, asked, :whole_minute, other) {
+    if is_answer(timetable, asked, :whole_minute, other) {
       excess = way * (other[push.event] - push.shift)
       excess >= 0
         and excess % 60 == 0
@@ -231,20 +231,17 @@ inline fn Spread.pass_on(
   }
 
   prove every other: [Shift] {
-    if landing is :whole_minute and is_answer(timetable, asked, :whole_minute, other) {
-      way * other[event] - to_whole_minute(timetable.events[event].time, way, needed)
-        >= way * (other[push.event] - push.shift)
+    if is_answer(timetable, asked, :whole_minute, other) {
+      way * other[event] - rounded >= way * (other[push.event] - push.shift) and event != landmark
     }
   }
 
-  prove if landing is :whole_minute {
-    every other: [Shift] {
-      if is_answer(timetable, asked, :whole_minute, other) { event != push.landmark }
-    }
+  distance = if event == landmark { endless } else { min(rounded, endless) }
+  @set(Push { event, shift: i32(way * distance) }, cause)
+  @trails[event] = Trail {
+    landmark: if (depth + 1).is_power_of_two() { event } else { landmark },
+    depth: depth + 1,
   }
-
-  @set(next, cause)
-  prove if landing is :whole_minute { next.follows_landmark(timetable, asked, @shifts) }
 }
 
 // How far a time goes to reach a whole minute that's at least `distance` away. `way` is 1 for

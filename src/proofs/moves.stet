@@ -66,8 +66,7 @@ spec fn Spread.is_sound(
     and (landing is :whole_minute
       or asked.size != 1
       or every shift in @shifts { is_within(shift, asked[0].shift) })
-    and (landing is :any_second
-      or every push in @waiting.items() { push.follows_landmark(timetable, asked, @shifts) })
+    and (landing is :any_second or @follows_landmarks(timetable, asked))
     and every other: [Shift] {
       if is_answer(timetable, asked, landing, other) {
         every e in 0..@shifts.size {
@@ -77,20 +76,19 @@ spec fn Spread.is_sound(
     }
 }
 
-// Whether an answer that takes the landmark further has to take this event as much further. So no
-// answer survives a push that goes on to take the landmark itself further.
-spec fn Push.follows_landmark(
-  self,
-  timetable: Timetable,
-  asked: [Move],
-  shifts: [WideShift],
-) -> Bool {
-  @event < shifts.size
-    and @landmark < shifts.size
-    and shifts.size == timetable.events.size
+// Whether an answer that takes an event's landmark further has to take the event as much further.
+// So no answer survives a push that goes on to take the landmark itself further.
+spec fn Spread.follows_landmarks(self, timetable: Timetable, asked: [Move]) -> Bool {
+  require @shifts.size == timetable.events.size
+
+  @trails.size == @shifts.size
+    and (every trail in @trails { trail.landmark < @shifts.size })
     and every other: [Shift] {
       if is_answer(timetable, asked, :whole_minute, other) {
-        other[@event].abs() - @shift.abs() >= other[@landmark].abs() - shifts[@landmark].abs()
+        every e, trail in @trails {
+          other[e].abs() - @shifts[e].abs()
+            >= other[trail.landmark].abs() - @shifts[trail.landmark].abs()
+        }
       }
     }
 }
