@@ -66,6 +66,8 @@ To time a build, run `python3 bench/times.py 24 "" tmp/trams`.
 
 The products are with a sparse table, which has an entry for each gap, so memory grows with the number of events and gaps, and for `delay` with the number of late events too. The time of `report` and `chains` grows with events times gaps. That of `delay` can grow with late events times gaps, if it has to try slack in most of them. Where the tightest chains wind through scores of repeats, `report` follows them one departure at a time, which is slower: 200 routes that each pass their drivers on to the next take 8 s, and 8,000 events that were built to be slow take 4 s.
 
+With `--whole-minutes`, `move` takes 0.6 s on 768 routes when a loop pushes every event without end. But an event may be pushed again for each minute that it moves, so at worst the time grows with events times gaps: timetables that were built to be slow take 0.1 s for 8,000 events and 11 s for 64,000.
+
 `retime` tries every move, so its time grows with events times gaps, and at worst with events times late departures too. Its memory grows with the late departures of each incident. With `--by 30m`, a move shifts most of the 24 routes, and it takes 3 s. On 8,000 events that were built to be slow, and that stay late for 1,441 repeats, three incidents take 18 s and 1.5 GB.
 
 ## What's proved, and what's only tested
@@ -81,9 +83,10 @@ The rules are numbered as in NOTES.md. "Working through the events one by one" i
 | 4 | Every departure gets a margin. Up to what it absorbs makes no other departure late, nor itself in a later repeat, and one second more makes the named departure late. "any" means at least 2^30 seconds. The bytes for a limit spell its length and that name. | "Returns above" and "reaches", the rest of each line, and sorting and printing the lines |
 | 5 | A loop is found just when the timetable has one. Its gaps are the timetable's and form a loop, its slack and repeats are theirs, and no loop has less slack for each repeat. | Its table, and the sentences under it |
 | 6 | Each saving is for a real gap, and is just what departures' total lateness falls by, in the repeats that are followed, if that gap's minimum is shortened by `--slack`, or to 0. | That those listed are the ten best, in order, and their table |
-| 7 | The new times keep every gap and fixed time, make the moves exactly, and lie from 0:00 to 168:00. Any other such times shift each event at least as far, the same way. Moves are refused only if there are no such times. | Writing the times into the file, and which events a refusal names |
+| 7 | The new times keep every gap and fixed time, make the moves exactly, and lie from 0:00 to 168:00. Any other such times shift each event at least as far, the same way. Moves are refused only if there are no such times. With `--whole-minutes`, the same holds among the times that keep rule 10. | Writing the times into the file, and a refusal's reason and events |
 | 8 | The first total is departures' lateness on all the days, in the repeats that are followed. Each listed move is allowed and is of `--by`, and its saving, which is more than 0, is just what that total falls by with rule 7's times. | That reading the moved file, which may put its events in another order, gives the same total. Also dividing incidents into days, "Others moved" and the table |
 | 9 | The moves are listed greatest saving first. No allowed move of `--by` that's left out saves more than the last, or anything at all if the list isn't full. | The order of ties |
+| 10 | With `--whole-minutes`, each new time that moved, and wasn't named, is on a whole minute. Without it, rule 7 holds with no rounding. | Writing the times into the file, and that the wording of answers without the option is unchanged |
 
 The proofs are about the answers of runs that finish. That the program doesn't crash or run for ever is only tested, and so is that each command passes on the options that it was given.
 
@@ -91,4 +94,4 @@ Of the vector products, those behind rules 6 and 8 are proved, and so is the one
 
 Checked on every run of `delay`, as well as proved: while it finds what holds each event up, it works out each lateness again. If the two differed, it would stop and print no forecast.
 
-The tests compare the forecasts, the report's figures, the savings, the moves and their ranking, the table of chains and the layout of the long tables with separate plain calculations, on generated timetables. Splitting lines and reading times are compared with plain versions too. test/network.py tries rules 1 to 8 on the built program with a network of 24 routes, against calculations from the file as it's written, and test/growth.py checks how the time of `report` grows. The rest of reading the file and wording the output is tested by examples.
+The tests compare the forecasts, the report's figures, the savings, the moves and their ranking, the table of chains and the layout of the long tables with separate plain calculations, on generated timetables. Splitting lines and reading times are compared with plain versions too. test/network.py tries rules 1 to 8 and 10 on the built program with a network of 24 routes, against calculations from the file as it's written, and test/growth.py checks how the time of `report` grows. The rest of reading the file and wording the output is tested by examples.
