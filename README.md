@@ -72,26 +72,29 @@ With `--whole-minutes`, `move` takes 0.6 s on 768 routes when a loop pushes ever
 
 ## What's proved, and what's only tested
 
-The rules are numbered as in NOTES.md. "Working through the events one by one" is defined in src/day.stet, in clock times and from the timetable's own gaps.
+Each rule is proved for every timetable, apart from what's marked as only tested. The numbers are those of NOTES.md. Lateness is judged against working through the events one by one, in clock times, which src/day.stet defines.
 
-| Rule | Proved, for every timetable | Where the proof stops, and tests take over |
-|-|-|-|
-| All | Putting an accepted timetable in running order keeps just the events and gaps that were read. | Reading the file and the command line |
-| 1 | A forecast has each late event once and no other, with the lateness that working through the events one by one gives. It says that the timetable recovers just when no later repeat is late. | "Held up by", and the figures under the table |
-| 2 | On a delay's line, the bytes for "Scheduled", "Predicted" and "Late" spell its scheduled time, that time plus its lateness, and its lateness, which is more than 0. | Sorting the lines, finishing each after the event's name, and printing them |
-| 3 | A timetable is rejected for its gaps exactly when it breaks one, and the rejection holds every broken gap and no other. | The messages, and that it's otherwise rejected only if events really wait for each other |
-| 4 | Every departure gets a margin. Up to what it absorbs makes no other departure late, nor itself in a later repeat, and one second more makes the named departure late. "any" means at least 2^30 seconds. The bytes for a limit spell its length and that name. | "Returns above" and "reaches", the rest of each line, and sorting and printing the lines |
-| 5 | A loop is found just when the timetable has one. Its gaps are the timetable's and form a loop, its slack and repeats are theirs, and no loop has less slack for each repeat. | Its table, and the sentences under it |
-| 6 | Each saving is for a real gap, and is just what departures' total lateness falls by, in the repeats that are followed, if that gap's minimum is shortened by `--slack`, or to 0. | That those listed are the ten best, in order, and their table |
-| 7 | The new times keep every gap and fixed time, make the moves exactly, and lie from 0:00 to 168:00. Any other such times shift each event at least as far, the same way. Moves are refused only if there are no such times. With `--whole-minutes`, the same holds among the times that keep rule 10. | Writing the times into the file, and a refusal's reason and events |
-| 8 | The first total is departures' lateness on all the days, in the repeats that are followed. Each listed move is allowed and is of `--by`, and its saving, which is more than 0, is just what that total falls by with rule 7's times. | That reading the moved file, which may put its events in another order, gives the same total. Also dividing incidents into days, "Others moved" and the table |
-| 9 | The moves are listed greatest saving first. No allowed move of `--by` that's left out saves more than the last, or anything at all if the list isn't full. | The order of ties |
-| 10 | With `--whole-minutes`, each new time that moved, and wasn't named, is on a whole minute. Without it, rule 7 holds with no rounding. | Writing the times into the file, and that the wording of answers without the option is unchanged |
+For all the rules, these jobs are only tested:
 
-The proofs are about the answers of runs that finish. That the program doesn't crash or run for ever is only tested, and so is that each command passes on the options that it was given.
+- **Input:** reading the file and the command line, passing each option on, and counting the repeats that `--for` covers. Once the file is read, it's proved that no event or gap is lost or changed by putting them in order.
+- **Output:** sorting, wording and printing the tables and messages, and writing the moved file. Only the parts that rules 2, 4 and 9 name are proved.
+- **Finishing:** that the program doesn't crash or run for ever.
 
-Of the vector products, those behind rules 6 and 8 are proved, and so is the one that takes a band of `chains` through one repeat. The table of chains as a whole is only tested, as are the products and searches behind "Returns above" and "reaches".
+The rules:
 
-Checked on every run of `delay`, as well as proved: while it finds what holds each event up, it works out each lateness again. If the two differed, it would stop and print no forecast.
+1. **Predicted delays are exact.** In the repeats that it follows, `delay` finds each late event once, with its lateness to the second, and no event that's on time. It's also right about whether anything is still late after those repeats. *Only tested:* "Held up by", and the figures under the table.
+2. **No tram leaves early.** Each line of `delay` shows the event's scheduled time, a lateness of more than 0, and their sum as the predicted time.
+3. **A timetable that breaks a gap is rejected,** with every broken gap and no other. *Only tested:* that any other timetable is accepted, unless its events wait for each other.
+4. **"Absorbs" is exact, for every departure.** That much lateness, or less, makes no other departure late, nor this one in a later repeat. One second more delays the departure under "Then holds up". Both columns are written as they were found, and "any" means at least 34 years. *Only tested:* "Returns above" and "reaches".
+5. **The tightest loop is really in the timetable, and no loop is tighter.** Its total slack and its number of repeats are right, and a loop is found whenever there is one.
+6. **Each saving from slack is exact.** If that gap's minimum is shortened by `--slack`, or to 0 if it's less, departures' total lateness in the repeats that are followed falls by just that much. *Only tested:* that the list has the ten best gaps, in order, or all that help if there are fewer.
+7. **`move` shifts times as little as it must.** The new times make your moves exactly, keep every gap and fixed time, and lie from 0:00 to 168:00. No other such times shift any event less. Moves are refused only if there are no such times. With `--whole-minutes`, only times that keep rule 10 count. *Only tested:* the reason and the events that a refusal gives.
+8. **`retime`'s total and savings are exact,** in the repeats that are followed. Each listed move is of `--by`, and is one that `move` allows without `--whole-minutes`. It saves just what's shown, which is more than 0. *Only tested:* that `delay` gives the same total when it reads the moved file, dividing incidents into days for `--separately`, and "Others moved".
+9. **`retime` misses no better move.** The greatest saving comes first. No allowed move of `--by` that's left out saves more than the last one listed, or anything at all if fewer than ten are listed. *Only tested:* the order of ties, and that no move is listed twice.
+10. **With `--whole-minutes`, each time that moved, and that you didn't name, is on a whole minute.** Without it, nothing is rounded. *Only tested:* that answers without the option are worded as they were before it was added.
+
+The table that `chains` prints is only tested, though one vector product inside it is proved. The vector products behind rules 6 and 8 are proved too.
+
+Rule 1 is also checked on every run: `delay` works out each lateness a second time, and would stop with no forecast if the two differed.
 
 The tests compare the forecasts, the report's figures, the savings, the moves and their ranking, the table of chains and the layout of the long tables with separate plain calculations, on generated timetables. Splitting lines and reading times are compared with plain versions too. test/network.py tries rules 1 to 8 and 10 on the built program with a network of 24 routes, against calculations from the file as it's written, and test/growth.py checks how the time of `report` grows. The rest of reading the file and wording the output is tested by examples.
