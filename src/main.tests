@@ -595,6 +595,54 @@ test "of two times that moved as far, the warning names the first in the file" w
   })
 }
 
+// Each event's name and time, in the order of the file.
+fn times_in(file: Str) -> List<(Text, Int)> {
+  file.lines().filter_map(line => {
+    ["depart" | "arrive", name, time, ..] = line.words().list() else return none
+    (copy name, try times.parse_clock(time))
+  })
+}
+
+// What a scheduler should be told, going only by the file before and after.
+fn plain_warning(before: Str, after: Str, named: [Text]) -> Text {
+  var longest_move = 0, count = 0, furthest = "", distance = 0
+  new_times = times_in(after)
+  for at, (name, time) in times_in(before) {
+    moved_by = (new_times[at].1 - time).abs()
+    if named.has(name) {
+      longest_move = max(longest_move, moved_by)
+    } else if moved_by > 0 {
+      count += 1
+      if moved_by > distance { (furthest, distance) = (name, moved_by) }
+    }
+  }
+
+  if distance < longest_move + 60 { return "" }
+  warning(count, furthest, times.length_text(distance))
+}
+
+test "move warns just when the printed timetable has moved a minute more than was asked" (
+  seed: u64,
+  drawn: [(u8, i8); 3],
+) with scenarios {
+  input = model.file_text(model.any_tight_draft(:sparse, seed), seed)
+  with_tool(() => {
+    var named = List<Text>(), typed = ""
+    for (event, shift) in drawn {
+      name = "e{Int(event) % Scale.sparse.events}"
+      if named.has(name) { continue }
+      named.push(name)
+      typed.add(" {name}=+{shift}s".replace("+-", "-"))
+      for option in ["", " --whole-minutes"] {
+        done = run_command("move -{typed}{option}", input: input)
+        if done.exit_code == 0 {
+          expect done.stderr == plain_warning(input, done.stdout, named)
+        }
+      }
+    }
+  })
+}
+
 test "--whole-minutes takes no value, and belongs to move alone" with scenarios {
   with_tool(() => {
     expect run_command("move --help").stdout.contains("--whole-minutes")

@@ -216,6 +216,34 @@ pub fn with_odd_seconds(draft: Draft) -> Draft {
   }
 }
 
+// A run of stops that are seldom on whole minutes, with a few more gaps that may close loops. Most
+// gaps have too little slack for rounding, and the rest have plenty.
+pub fn any_tight_draft(scale: Scale, seed: u64) -> Draft {
+  var rng = random.new(seed), events = List<Event>(), text = "", time = 9 * 3600
+  for i in 0..scale.events {
+    start = text.size
+    text.add("e{i}")
+    time += 20 * (1 + rng.below(5))
+    name = Span { start, end: text.size }
+    events.push(Event { name, kind: :departure, is_fixed: rng.below(8) == 0, time: i32(time) })
+  }
+
+  var ends = List.filled_by(events.size - 1, stop => (stop, stop + 1))
+  for _ in 0..rng.below(scale.events) {
+    ends.push((rng.below(events.size), rng.below(events.size)))
+  }
+
+  period = 3600
+  gaps = ends.map(((from, to)) => {
+    repeats = if from < to { 0 } else { 1 }
+    room = events[to].time + repeats * period - events[from].time
+    slack = [0, 0, 0, 10, 20, room][rng.below(6)]
+    Gap { from: u32(from), to: u32(to), minimum: i32(room - slack), repeats: i32(repeats) }
+  })
+
+  Draft { period, events, gaps, text }
+}
+
 pub const for_ever = 1 << 50
 
 // Each event's shift after some moves with --whole-minutes, or none if they conflict. It mends one
