@@ -38,5 +38,6 @@ None.
 - A refusal gives one reason, the first of these that applies: a fixed event is moved, two events conflict, or times are out of range. The last names every such event.
 - With `--whole-minutes`, an event pushes others from its rounded time. If that would break a fixed time or one of my moves, even the move that pushed it, the moves are refused as a conflict. They're never made with seconds left instead.
 - Rounding can make a loop of gaps push itself without end. That's a conflict if it reaches a named or fixed event. Otherwise the times that it pushes are out of range, and the refusal gives no amount for them. A push of 2^30 seconds (34 years) counts as one without end.
+- The warning that times moved far comes after the timetable, and only if all of that was printed. Its count is written like 1,200.
 - It's the time in the file that's put on a whole minute. If `repeat` has seconds, later repeats have them too.
 - "Others moved" counts arrivals as well as departures, and each once, however many repeats are followed.

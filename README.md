@@ -46,6 +46,10 @@ Lengths are whole seconds, written like `90s` or `1h4m30s`. Lengths and times go
 
 With `--whole-minutes`, each event that has to move, and that you didn't name, goes on the same way until its time is a whole minute, and pushes others from there. So `5-malvern=-1m` puts `5-malvern-in` at 14:16:00, not 14:16:30. Named events still move by exactly what you asked, and times that don't move keep their seconds. Rounding uses up slack, so a move that's allowed without the option may be refused with it: it may reach a fixed or named time, or a loop of gaps may have too little slack for whole minutes.
 
+Rounding also adds up along a run of tight gaps. If an event that you didn't name moves at least a minute further than your longest move, whichever way each goes, `move` still prints the timetable and exits with 0, but warns on standard error. It counts every unnamed time that moved, and a tie for the furthest goes to the first in the file.
+
+    trams: warning: 30 times that you didn't name moved, s30 the furthest, by 29m30s
+
 **`trams retime FILE EVENT=5m... [--by 1m] [--for 24h] [--separately]`** takes incidents and `--for` as `delay` does. It tries moving each event earlier and later by `--by`, one move at a time, as `move` would without `--whole-minutes`. Then it lists the ten allowed moves that would save departures the most lateness, counted against the new times. An incident is as late against its event's new time as against the old. Ties go to fewer other events moved, then to the event that's first in the file, then to the move earlier. With `--separately`, each incident happens alone on its own day, and the days' totals are added. The last column can be given to `move`, after `--` if it begins with `-`.
 
 The exit code is 1 for a rejected timetable or a refused move, 2 for a wrong argument or a file that can't be read, 3 if output was lost, and 141 if its reader stopped early, as `head` does.
@@ -91,7 +95,7 @@ The rules:
 7. **`move` shifts times as little as it must.** The new times make your moves exactly, keep every gap and fixed time, and lie from 0:00 to 168:00. No other such times shift any event less. Moves are refused only if there are no such times. With `--whole-minutes`, only times that keep rule 10 count. *Only tested:* the reason and the events that a refusal gives.
 8. **`retime`'s total and savings are exact,** in the repeats that are followed. Each listed move is of `--by`, and is one that `move` allows without `--whole-minutes`. It saves just what's shown, which is more than 0. *Only tested:* that `delay` gives the same total when it reads the moved file, dividing incidents into days for `--separately`, and "Others moved".
 9. **`retime` misses no better move.** The greatest saving comes first. No allowed move of `--by` that's left out saves more than the last one listed, or anything at all if fewer than ten are listed. *Only tested:* the order of ties, and that no move is listed twice.
-10. **With `--whole-minutes`, each time that moved, and that you didn't name, is on a whole minute.** Without it, nothing is rounded. *Only tested:* that answers without the option are worded as they were before it was added.
+10. **With `--whole-minutes`, each time that moved, and that you didn't name, is on a whole minute.** Without it, nothing is rounded. *Only tested:* the warning, and that answers without the option are worded as they were before it was added.
 
 The table that `chains` prints is only tested, though one vector product inside it is proved. The vector products behind rules 6 and 8 are proved too.
 

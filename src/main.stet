@@ -217,6 +217,9 @@ fn make_moves(timetable: Timetable, typed: [TypedMove], options: MoveOptions) {
   }
 
   with_output(() => print(render.moved_file(timetable, shifts)))
+  if render.overshoot(timetable, asked, shifts) is some(warning) {
+    io.print_error("trams: warning: {warning}")
+  }
 }
 
 fn retime(timetable: Timetable, holdups: [Holdup], options: RetimeOptions) {

@@ -5,7 +5,7 @@ import ./forecast { Forecast }
 import ./listings
 import ./loops { Loop }
 import ./margins { Margin }
-import ./moves { Refusal, Shift }
+import ./moves { Move, Refusal, Shift }
 import ./parser
 import ./retiming { Retiming }
 import ./times { Seconds, clock_text, length_text, max_seconds }
@@ -121,6 +121,19 @@ pub fn moved_file(timetable: Timetable, shifts: [Shift]) -> Text {
   }
 
   file + timetable.text[copied..]
+}
+
+// Rounding adds up along tight gaps, so it can take a time much further than any move asked for.
+pub fn overshoot(timetable: Timetable, asked: [Move], shifts: [Shift]) -> Text? {
+  longest_move = try asked.map(move => move.shift.abs()).max()
+  furthest = try List
+    .filled_by(shifts.size, event => event)
+    .filter(event => shifts[event].abs() >= longest_move + 60)
+    .min_by(event => (-Int(shifts[event].abs()), timetable.events[event].name.start))
+
+  unnamed = shifts.count(shift => shift != 0) - asked.count(move => move.shift != 0)
+  "{unnamed.with_noun("time", "times")} that you didn't name moved, "
+    + "{timetable.name(furthest)} the furthest, by {length_text(shifts[furthest].abs())}"
 }
 
 pub fn refusal(timetable: Timetable, refused: Refusal) -> List<Text> {
