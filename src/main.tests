@@ -514,11 +514,12 @@ test "times can be rounded both ways at once" with scenarios {
   })
 }
 
+const no_end = "would be pushed without end: a loop of gaps has too little slack for whole minutes"
+
 test "a loop with too little slack for whole minutes is refused, and its events are named"
     with scenarios {
   input = "repeat 10m\ndepart a 9:00\ndepart b 9:01\narrive c 9:05:30\ndepart d 9:10\n"
     + "gap a b 1m\ngap b c 4m30s\ngap c b 5m30s +1\ngap c d 4m30s"
-  no_end = "would be pushed without end: a loop of gaps has too little slack for whole minutes"
   with_tool(() => {
     expect run_command("move - b=+1m --whole-minutes", input: input) == refused(
       1,
@@ -528,6 +529,43 @@ test "a loop with too little slack for whole minutes is refused, and its events 
       == refused(1, "b {no_end}\ntrams: c {no_end}\ntrams: d {no_end}")
     expect run_command("move - d=-1s --whole-minutes", input: input)
       == refused(1, "a {no_end}\ntrams: b {no_end}\ntrams: c {no_end}")
+  })
+}
+
+// A later s pushes the loop of a and b, which can't both be on whole minutes.
+const feeds_a_loop = """
+  repeat 10m
+  depart s 8:59
+  depart a 9:00
+  arrive b 9:01:30
+  gap s a 1m
+  gap a b 1m30s
+  gap b a 8m30s +1
+
+  """
+
+test "a loop is blamed, and not the gaps that lead on from it to a fixed or named time"
+    with scenarios {
+  (rest, also) = each(
+    ("depart far 20:00 fixed\ngap a far 1m", ""),
+    ("depart far 20:00\ngap a far 1m", "far=+0s"),
+    ("depart far 9:02\ngap a far 1m", "far=+0s"),
+    ("depart mid 20:00\ndepart far 20:01\ngap a mid 1m\ngap mid far 1m", "far=-2m"),
+    ("gap a s 1m +60", ""),
+  )
+  with_tool(() => {
+    expect run_command("move - s=+1m {also} --whole-minutes", input: feeds_a_loop + rest)
+      == refused(1, "a {no_end}\ntrams: b {no_end}")
+  })
+}
+
+test "gaps that rounding makes too tight are blamed, if the loop isn't pushed" with scenarios {
+  input = feeds_a_loop + "depart c 8:58:30\ndepart first 8:58:10 fixed\ngap first c 0s\ngap c s 30s"
+  with_tool(() => {
+    expect run_command("move - s=-1s --whole-minutes", input: input) == refused(
+      1,
+      "the move of s conflicts with the fixed time of first: the gaps between them have too little slack",
+    )
   })
 }
 
