@@ -275,6 +275,40 @@ pub fn whole_minute_shifts(draft: Draft, asked: [(Int, Int)]) -> List<Int>? {
   shifts
 }
 
+// Whether each event is named or fixed.
+pub fn held_events(draft: Draft, asked: [(Int, Int)]) -> List<Bool> {
+  var is_held = draft.events.map(event => event.is_fixed)
+  for (event, _) in asked { is_held[event] = true }
+  is_held
+}
+
+// Whether the moves would push this event for ever, if gaps to held events didn't stop them.
+pub fn is_pushed_without_end(draft: Draft, asked: [(Int, Int)], event: Int) -> Bool {
+  is_held = held_events(draft, asked)
+  [1, -1].any(way => {
+    gaps = draft.gaps.filter(gap => not is_held[if way > 0 { gap.to } else { gap.from }])
+    shifts = whole_minute_shifts(Draft { ..draft, gaps }, asked.filter(move => way * move.1 > 0))
+    shifts is some(all) and all[event] == way * for_ever
+  })
+}
+
+// Whether some chain of gaps can't fit between two events at these times, if each event on the way
+// is at its own time or on a whole minute. It tries every chain that passes no event twice, and
+// none that's barred.
+pub fn is_too_tight(draft: Draft, first: (Int, Int), last: (Int, Int), is_barred: [Bool]) -> Bool {
+  draft.gaps.any(gap => {
+    if gap.from != first.0 { return false }
+    var time = first.1 + gap.minimum - gap.repeats * draft.period
+    if gap.to == last.0 { return time > last.1 }
+    if is_barred[gap.to] { return false }
+    while time % 60 != 0 and time != draft.events[gap.to].time { time += 1 }
+
+    var is_passed = copy is_barred
+    is_passed[gap.to] = true
+    is_too_tight(draft, (Int(gap.to), time), last, is_passed)
+  })
+}
+
 pub fn shifted(draft: Draft, shifts: [Int]) -> Draft {
   var events = copy draft.events
   for at, edit event in events { event.time = i32(event.time + shifts[at]) }

@@ -1,5 +1,6 @@
 import ./model { Scale }
 import ./rejection
+import ./timetable { Draft }
 
 fn shifts_for(
   timetable: Timetable,
@@ -128,6 +129,62 @@ fn check_whole_minutes(timetable: Timetable, asked: [(Int, Int)]) {
   }
 
   expect shifts == expected and outside.is_empty()
+}
+
+test "on whole minutes, the reason for a refusal is true of the timetable" (
+  seed: u64,
+  drawn: [(u8, i8); 3],
+) {
+  for scale in [Scale.small, :sparse, :busy] {
+    movable = model.with_odd_seconds(model.any_movable_draft(scale, seed))
+    for draft in [model.any_tight_draft(scale, seed), movable] {
+      timetable = Timetable(draft)
+      for first in 0..scale.events {
+        var asked = List<(Int, Int)>()
+        for (step, shift) in drawn {
+          event = if asked.is_empty() { first } else { Int(step) % scale.events }
+          if asked.any(move => move.0 == event) { continue }
+          asked.push((event, Int(shift)))
+          _ = shifts_for(timetable, asked, :whole_minute) catch refusal {
+            check_reason(model.as_draft(timetable), asked, refusal)
+          }
+        }
+      }
+    }
+  }
+}
+
+fn check_reason(draft: Draft, asked: [(Int, Int)], refusal: Refusal) {
+  is_held = model.held_events(draft, asked)
+  var times = draft.events.map(event => Int(event.time))
+  for (event, shift) in asked { times[event] += shift }
+  match refusal {
+    :fixed(event) => {
+      expect draft.events[event].is_fixed and times[event] != draft.events[event].time
+    }
+    :conflict(moved, other) => {
+      expect is_held[other] and times[moved] != draft.events[moved].time
+      is_later = times[moved] > draft.events[moved].time
+      (first, last) = if is_later { (moved, other) } else { (other, moved) }
+      expect model.is_too_tight(draft, (first, times[first]), (last, times[last]), is_held)
+    }
+    :out_of_range(needed) => {
+      var without_end = List<Int>()
+      for overrun in needed {
+        if overrun.shift is some(shift) {
+          expect not (0 <= draft.events[overrun.event].time + shift <= 168 * 3600)
+        } else {
+          expect model.is_pushed_without_end(draft, asked, overrun.event)
+          without_end.push(overrun.event)
+        }
+      }
+
+      // One of them is on a loop that's too tight at a time when every event has to be rounded.
+      expect without_end.is_empty() or without_end.any(event => {
+        model.is_too_tight(draft, (event, 200 * 3600), (event, 200 * 3600), is_held)
+      })
+    }
+  }
 }
 
 test "an event pushes others from its rounded time, which a fixed or named time may not allow" {
