@@ -14,6 +14,7 @@ None.
 8. If `retime` says that a move saves so much, then making it with `move`, without `--whole-minutes`, and running `delay` again saves just that much.
 9. No allowed move of `--by` that `retime` leaves out saves more than one that it lists.
 10. With `--whole-minutes`, each time that moved, and that I didn't name, is on a whole minute. The option changes no answer unless it's given.
+11. The reason that a refusal gives is true of my timetable.
 
 ## Other rules
 - A departure absorbs the most that it can be late without making any other departure late, or itself in a later repeat. A late arrival alone doesn't count.
@@ -37,7 +38,8 @@ None.
 - A move is a length, so one of more than 168h is a wrong argument, and exits 2.
 - A refusal gives one reason, the first of these that applies: a fixed event is moved, two events conflict, or times are out of range. The last names every such event.
 - With `--whole-minutes`, an event pushes others from its rounded time. If that would break a fixed time or one of my moves, even the move that pushed it, the moves are refused as a conflict. They're never made with seconds left instead.
-- Rounding can make a loop of gaps push itself without end. That's a conflict if it reaches a named or fixed event. Otherwise the times that it pushes are out of range, and the refusal gives no amount for them. A push of 2^30 seconds (34 years) counts as one without end.
+- Two events conflict only if, with rounding, the gaps between them are too tight without going round a loop on the way. That holds for a move that conflicts with itself too. If there's both a conflict and a loop without end, either may be given.
+- Rounding can make a loop of gaps push itself without end. The times that it pushes are out of range, and the refusal gives no amount for them. If a named or fixed time is in the way as well, the refusal names only events on one such loop. A push of 2^30 seconds (34 years) counts as one without end.
 - The warning that times moved far comes after the timetable, and only if all of that was printed. Its count is written like 1,200.
 - It's the time in the file that's put on a whole minute. If `repeat` has seconds, later repeats have them too.
 - "Others moved" counts arrivals as well as departures, and each once, however many repeats are followed.

@@ -233,7 +233,7 @@ pub fn any_tight_draft(scale: Scale, seed: u64) -> Draft {
     ends.push((rng.below(events.size), rng.below(events.size)))
   }
 
-  period = 3600
+  period = 120 * events.size  // so that any gap back fits into the next repeat
   gaps = ends.map(((from, to)) => {
     repeats = if from < to { 0 } else { 1 }
     room = events[to].time + repeats * period - events[from].time

@@ -17,7 +17,8 @@ pub data Overrun { event: Size, shift: Int? }
 
 pub type Refusal =
   | fixed(event: Size)
-  // `other` is named too, or else fixed. On whole minutes, it may be `moved` itself.
+  // A chain of gaps between them is too tight, without going round a loop on the way. `other` is
+  // named too, or else fixed. On whole minutes, it may be `moved` itself.
   | conflict(moved: Size, other: Size)
   | out_of_range(needed: List<Overrun>)
 
@@ -109,7 +110,7 @@ pub fn least_shifts(
 
   var spread = Spread {
     shifts: List.filled(timetable.events.size, 0),
-    causes: List.filled(timetable.events.size, no_event),
+    pushers: List.filled(timetable.events.size, no_event),
     trails: match landing {
       :any_second => []
       :whole_minute =>
@@ -166,16 +167,17 @@ data Trail { landmark: u32, depth: u32 }
 
 data Spread {
   shifts: List<WideShift>,
-  causes: List<u32>,             // the named event behind each shift, which for those is itself
+  pushers: List<u32>,            // the event that last pushed each, or itself if it's named
   trails: List<Trail>,           // what led to each shift, which is only kept on whole minutes
   waiting: Heap<Push> = Heap(),  // the shifts that haven't been passed on yet
+  endless_loop: List<u32> = [],  // the events of the first loop that made a shift endless
 }
 
 fn is_further(push: Push, other: Push) -> Bool { push.shift.abs() > other.shift.abs() }
 
-inline fn Spread.set(edit self, push: Push, cause: u32) {
+inline fn Spread.set(edit self, push: Push, pusher: u32) {
   @shifts[push.event] = push.shift
-  @causes[push.event] = cause
+  @pushers[push.event] = pusher
   @waiting.push(push, is_further)
 }
 
@@ -209,12 +211,15 @@ inline fn Spread.pass_on(
   so_far = way * @shifts[tie.other]
   if needed <= so_far { return }
 
-  (cause, rival) = (@causes[push.event], @causes[tie.other])
-  if timetable.events[tie.other].is_fixed { fail Refusal.conflict(cause, tie.other) }
-  if rival == tie.other or so_far < 0 { fail Refusal.conflict(cause, rival) }
-
   event = u32(tie.other)
-  if landing is :any_second { return @set(Push { event, shift: i32(way * needed) }, cause) }
+  if timetable.events[event].is_fixed { fail Refusal.conflict(@move_behind(push.event), event) }
+  if @pushers[event] == event or so_far < 0 {
+    fail Refusal.conflict(@move_behind(push.event), @move_behind(event))
+  }
+
+  if landing is :any_second {
+    return @set(Push { event, shift: i32(way * needed) }, push.event)
+  }
 
   Trail { landmark, depth } = @trails[push.event]
   rounded = to_whole_minute(timetable.events[event].time, way, needed)
@@ -237,11 +242,43 @@ inline fn Spread.pass_on(
   }
 
   distance = if event == landmark { endless } else { min(rounded, endless) }
-  @set(Push { event, shift: i32(way * distance) }, cause)
+  @set(Push { event, shift: i32(way * distance) }, push.event)
   @trails[event] = Trail {
     landmark: if (depth + 1).is_power_of_two() { event } else { landmark },
     depth: depth + 1,
   }
+
+  // An endless shift gets through any slack, so the pushers will soon stop showing the loop. If
+  // they don't show it even now, this event stands for it.
+  if distance == endless and @endless_loop.is_empty() {
+    source = @source(event)
+    @endless_loop = if source.size > 1 { source } else { [event] }
+  }
+}
+
+// The named event whose move pushed this one. But pushes that have come round a loop would go round
+// it for ever, and the gaps on from it aren't to blame. So if there's such a loop, it fails.
+fn Spread.move_behind(self, event: u32) -> u32 {
+  source = if @endless_loop.is_empty() { @source(event) } else { @endless_loop }
+  if @pushers[source[0]] == source[0] { return source[0] }
+  fail Refusal.out_of_range(source.sorted().map(pushed => Overrun { event: pushed, shift: none }))
+}
+
+// Follows an event's pushers back, to a named event or else to the events of a loop.
+fn Spread.source(self, event: u32) -> List<u32> {
+  var start = event
+  for _ in 0..@pushers.size {
+    if @pushers[start] == start { break }
+    start = @pushers[start]
+  }
+
+  var events: List<u32> = [start], at = @pushers[start]
+  while at != start {
+    events.push(at)
+    at = @pushers[at]
+  }
+
+  events
 }
 
 // How far a time goes to reach a whole minute that's at least `distance` away. `way` is 1 for

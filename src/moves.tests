@@ -113,8 +113,20 @@ fn check_whole_minutes(timetable: Timetable, asked: [(Int, Int)]) {
   }
 
   expected = model.whole_minute_shifts(draft, asked) else {
-    expect shifts_for(timetable, asked, :whole_minute) fails :conflict(_, _)
-    return
+    // The pushes reach a named or fixed time, perhaps by way of a loop that never settles.
+    _ = shifts_for(timetable, asked, :whole_minute) catch refusal {
+      expect match refusal {
+        :fixed(_) => false
+        :conflict(_, _) => true
+        :out_of_range(needed) => not needed.is_empty() and needed.all(overrun => {
+          overrun.shift is none and model.is_pushed_without_end(draft, asked, overrun.event)
+        })
+      }
+
+      return
+    }
+
+    panic("the moves should have been refused")
   }
 
   var outside = List<Overrun>()
@@ -179,10 +191,13 @@ fn check_reason(draft: Draft, asked: [(Int, Int)], refusal: Refusal) {
         }
       }
 
-      // One of them is on a loop that's too tight at a time when every event has to be rounded.
-      expect without_end.is_empty() or without_end.any(event => {
+      // A loop is tried at a time so late that each of its events has to be rounded.
+      on_loops = without_end.filter(event => {
         model.is_too_tight(draft, (event, 200 * 3600), (event, 200 * 3600), is_held)
       })
+
+      expect on_loops.is_empty() == without_end.is_empty()
+      if model.whole_minute_shifts(draft, asked) is none { expect on_loops == without_end }
     }
   }
 }
@@ -228,7 +243,10 @@ test "a loop that can't be on whole minutes is refused, but only if it's pushed"
     Overrun { event: 3, shift: none },
   ])
   expect shifts_for(timetable, [(0, -1)], :whole_minute) == [-1, 0, 0, 0]
-  expect shifts_for(timetable, [(0, 1), (3, 0)], :whole_minute) fails :conflict(0, 3)
+  expect shifts_for(timetable, [(0, 1), (3, 0)], :whole_minute) fails :out_of_range([
+    Overrun { event: 1, shift: none },
+    Overrun { event: 2, shift: none },
+  ])
   expect shifts_for(timetable, [(1, 60)], :whole_minute) fails :conflict(1, 1)
   expect shifts_for(timetable, [(1, 30)], :whole_minute) == [0, 30, 30, 0]
 }

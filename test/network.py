@@ -1,10 +1,11 @@
 #!/usr/bin/env python3
-"""Tries rules 1 to 8 and 10 in NOTES.md on the built program, $PROGRAM, with a whole network.
+"""Tries rules 1 to 8, 10 and 11 in NOTES.md on the built program, $PROGRAM, with a whole network.
 
 The expected answers come from the file as it's written, so they'd show an event or a gap that the
 program lost while it read or reordered them.
 """
 import heapq
+import math
 import os
 import re
 import subprocess
@@ -96,6 +97,17 @@ class Network:
                         self.time[end] += way
         return True
 
+    def has_tight_loop(self, events):
+        """Whether the gaps among these events alone push them for ever, once they're on whole minutes."""
+        gaps = [gap for event in events for gap in self.leaving[event] if gap.second in events]
+        minute = dict.fromkeys(events, 0)
+        for _ in events:
+            before = dict(minute)
+            for gap in gaps:
+                ready = minute[gap.first] + math.ceil((gap.minimum - gap.repeats * PERIOD) / 60)
+                minute[gap.second] = max(minute[gap.second], ready)
+        return minute != before
+
     def text_with(self, moved):
         def rewritten(line):
             time = moved.get(line[2])
@@ -167,9 +179,13 @@ def check_moves(network, days, *options):
         network.time.update(written)
 
 
+def pushed_without_end(done):
+    return re.findall(r"^trams: (\S+) would be pushed without end", done.stderr, re.M)
+
+
 def check_whole_minutes(network):
     """Running times have only seconds of slack, so some moves go round a loop and come back."""
-    written, pushed, refused = dict(network.time), 0, 0
+    written, pushed, conflicts, endless = dict(network.time), 0, 0, 0
     for event in list(written)[::401]:
         for shift in -45, 45:
             done = run(network.text, "move", f"{event}={shift:+}s", "--whole-minutes")
@@ -179,17 +195,20 @@ def check_whole_minutes(network):
                 pushed += len(moved) - 1
             else:
                 assert (done.returncode, done.stdout) == (1, ""), event
-                assert f"{event} conflicts with itself" in done.stderr
-                refused += 1
+                if named := pushed_without_end(done):
+                    assert event not in named and network.has_tight_loop(named), event
+                    endless += 1
+                else:
+                    assert f"{event} conflicts with itself" in done.stderr
+                    conflicts += 1
             network.time.update(written)
-    assert pushed > 0 and refused > 0
+    assert pushed > 0 and conflicts > 0 and endless > 0
 
     # This move isn't on any loop, so nothing stops the loops that it pushes.
     with_feeder = network.text + "depart feeder 5:00\ngap feeder r1-out-1-p1 1h\n"
     done = run(with_feeder, "move", "feeder=+1h", "--whole-minutes")
-    named = re.findall(r"^trams: (\S+) would be pushed without end", done.stderr, re.M)
     assert (done.returncode, done.stdout) == (1, "")
-    assert sorted(named) == sorted(network.least_slack("r1-out-1-p1"))
+    assert sorted(pushed_without_end(done)) == sorted(network.least_slack("r1-out-1-p1"))
 
 
 def check_moving_everything(network):

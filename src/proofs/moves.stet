@@ -46,21 +46,20 @@ spec fn Spread.is_sound(
   count: Int,
 ) -> Bool {
   @shifts.size == timetable.events.size
-    and @causes.size == @shifts.size
+    and @pushers.size == @shifts.size
     and count <= asked.size
     and (every i in 0..count {
       event = asked[i].event
-      event < @shifts.size and @causes[event] == event and @shifts[event] == asked[i].shift
+      event < @shifts.size and @pushers[event] == event and @shifts[event] == asked[i].shift
     })
     and (every e, event in timetable.events { @shifts[e] == 0 or not event.is_fixed })
-    and (every e, cause in @causes { @shifts[e] == 0 or @causes.get(cause) == cause })
-    and (every e, cause in @causes {
-      cause != e or any move in asked { move.event == e }
+    and (every e, pusher in @pushers {
+      pusher != e or any move in asked { move.event == e }
     })
     and (landing is :any_second or every e, event in timetable.events {
       @shifts[e] == 0
         or @shifts[e].abs() == endless
-        or @causes[e] == e
+        or @pushers[e] == e
         or (event.time + @shifts[e]) % 60 == 0
     })
     and (landing is :whole_minute
@@ -70,7 +69,7 @@ spec fn Spread.is_sound(
     and every other: [Shift] {
       if is_answer(timetable, asked, landing, other) {
         every e in 0..@shifts.size {
-          is_within(@shifts[e], other[e]) and (@causes[e] != e or @shifts[e] == other[e])
+          is_within(@shifts[e], other[e]) and (@pushers[e] != e or @shifts[e] == other[e])
         }
       }
     }
