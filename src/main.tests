@@ -737,6 +737,21 @@ test "retime says when no move would help" with scenarios {
   })
 }
 
+fn still_late(repeats: Int) -> Text {
+  "Trams are still late after {repeats} repeats, which is as far as this looks. See --for."
+}
+
+test "retime says when its total is cut off" with scenarios {
+  input = "repeat 10m\ndepart a 9:00\ndepart b 9:05\ngap a b 5m\ngap b a 5m +1\n"
+  with_tool(() => {
+    expect run_command("retime - a=5m", input: input) == printed(
+      "Departures are late by 24h10m in all.\n{still_late(145)}\n\nNo move of 1m would help."
+    )
+    expect run_command("retime - a=0s a=5m b=1s --separately", input: input).stdout
+      .starts_with("Departures are late by 24h14m49s in all.\n{still_late(145)}\n\n")
+  })
+}
+
 // The length in "by 16m in all", which `delay` leaves out if nothing is late.
 fn total_in(output: Str) -> Int {
   if output == "Everything is on time.\n" { return 0 }
