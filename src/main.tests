@@ -752,6 +752,33 @@ test "retime says when its total is cut off" with scenarios {
   })
 }
 
+test "retime says that trams are still late just when delay would, on any of its days" (
+  scale: Scale,
+  seed: u64,
+  drawn: [(u8, u8); 3],
+  minutes: u8,
+  by: u8,
+) with scenarios {
+  input = model.file_text(model.any_movable_draft(scale, seed), seed)
+  incidents = drawn.map(((event, late)) => "e{Int(event) % scale.events}={late}s")
+  horizon = "--for {minutes % 30}m"
+  with_tool(() => {
+    for option in ["", "--separately"] {
+      days: List<Text> = if option == "" { [incidents.join(" ")] } else { incidents }
+      var expected = days.flat_map(day => {
+        run_command("delay - {day} {horizon}", input: input).stdout
+          .lines()
+          .filter_map(line => if line.contains("still late") { copy line } else { none })
+      })
+
+      expected.dedup()
+      command = "retime - {incidents.join(" ")} {horizon} --by {by}s {option}"
+      advised = run_command(command, input: input).stdout
+      expect advised.cut_text("\n\n").0.lines()[1..].join("\n") == expected.join("\n")
+    }
+  })
+}
+
 // The length in "by 16m in all", which `delay` leaves out if nothing is late.
 fn total_in(output: Str) -> Int {
   if output == "Everything is on time.\n" { return 0 }
