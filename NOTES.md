@@ -15,6 +15,7 @@ None.
 9. No allowed move of `--by` that `retime` leaves out saves more than one that it lists.
 10. With `--whole-minutes`, each time that moved, and that I didn't name, is on a whole minute. The option changes no answer unless it's given.
 11. The reason that a refusal gives is true of my timetable.
+12. `retime` says that trams are still late exactly when `delay` would, on any of its days. That's about the timetable before any move.
 
 ## Other rules
 - A departure absorbs the most that it can be late without making any other departure late, or itself in a later repeat. A late arrival alone doesn't count.

@@ -52,6 +52,8 @@ Rounding also adds up along a run of tight gaps. If an event that you didn't nam
 
 **`trams retime FILE EVENT=5m... [--by 1m] [--for 24h] [--separately]`** takes incidents and `--for` as `delay` does. It tries moving each event earlier and later by `--by`, one move at a time, as `move` would without `--whole-minutes`. Then it lists the ten allowed moves that would save departures the most lateness, counted against the new times. An incident is as late against its event's new time as against the old. Ties go to fewer other events moved, then to the event that's first in the file, then to the move earlier. With `--separately`, each incident happens alone on its own day, and the days' totals are added. The last column can be given to `move`, after `--` if it begins with `-`.
 
+If `delay` would say that trams are still late at the end of `--for`, on any of the days, `retime` says so once under its total, which is then cut off. That's about the timetable before any move.
+
 The exit code is 1 for a rejected timetable or a refused move, 2 for a wrong argument or a file that can't be read, 3 if output was lost, and 141 if its reader stopped early, as `head` does.
 
 ## Size
@@ -97,6 +99,7 @@ The rules:
 9. **`retime` misses no better move.** The greatest saving comes first. No allowed move of `--by` that's left out saves more than the last one listed, or anything at all if fewer than ten are listed. *Only tested:* the order of ties, and that no move is listed twice.
 10. **With `--whole-minutes`, each time that moved, and that you didn't name, is on a whole minute.** Without it, nothing is rounded. *Only tested:* the warning, and that answers without the option are worded as they were before it was added.
 11. **The reason that a refusal gives is true.** *This is only tested,* with the events that it names. On whole minutes, the tests try every chain of gaps in small generated timetables.
+12. **`retime` is right about whether trams are still late** after the repeats that are followed, on any of its days, by the same measure as `delay` in rule 1.
 
 The table that `chains` prints is only tested, though one vector product inside it is proved. The vector products behind rules 6 and 8 are proved too.
 

@@ -150,7 +150,7 @@ pub spec fn are_all_origins(plain: Day, delays: [Delay], origins: [Origin]) -> B
     }
 }
 
-spec fn is_on_time_after(plain: Day, last_repeat: Int) -> Bool {
+pub spec fn is_on_time_after(plain: Day, last_repeat: Int) -> Bool {
   every repeat: Int {
     every event in 0..plain.timetable.events.size {
       repeat <= last_repeat or plain.late(event, repeat) == 0

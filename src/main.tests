@@ -732,7 +732,7 @@ test "retime says when no move would help" with scenarios {
     expect run_command("retime shuttle out=0s --by 90s")
       == printed("Departures are late by 0s in all.\n\nNo move of 1m30s would help.")
     expect run_command("retime shuttle out=3m --by 0s --for 19m59s")
-      == printed("Departures are late by 5m in all.\n\nNo move of 0s would help.")
+      == printed("Departures are late by 5m in all.\n{still_late(2)}\n\nNo move of 0s would help.")
     expect run_command("retime shuttle up=1m") == refused(2, "there's no event up")
   })
 }

@@ -42,12 +42,16 @@ pub fn delays<E>(
   ending = if forecast.recovers {
     "Everything is on time after {clock_text(latest)}."
   } else {
-    followed = (last_repeat + 1).with_noun("repeat", "repeats")
-    "Trams are still late after {followed}, which is as far as this looks. See --for."
+    still_late(last_repeat)
   }
 
   late = departures.with_noun("departure is", "departures are")
   print("\n{late} late, by {length_text(total)} in all.\n{ending}\n")
+}
+
+fn still_late(last_repeat: Size) -> Text {
+  followed = (last_repeat + 1).with_noun("repeat", "repeats")
+  "Trams are still late after {followed}, which is as far as this looks. See --for."
 }
 
 fn gap_name(timetable: Timetable, gap: Gap) -> Text {
@@ -172,8 +176,14 @@ pub fn move_text(name: Str, shift: Shift) -> Text {
   "{name}={if shift < 0 { "-" } else { "+" }}{length_text(shift.abs())}"
 }
 
-pub fn best_moves(timetable: Timetable, found: Retiming, length: Seconds) -> Text {
-  total = "Departures are late by {length_text(found.total)} in all.\n\n"
+pub fn best_moves(
+  timetable: Timetable,
+  found: Retiming,
+  last_repeat: Size,
+  length: Seconds,
+) -> Text {
+  caveat = if found.recovers { "" } else { "{still_late(last_repeat)}\n" }
+  total = "Departures are late by {length_text(found.total)} in all.\n{caveat}\n"
   if found.best_first.is_empty() {
     return total + "No move of {length_text(length)} would help.\n"
   }

@@ -3,7 +3,7 @@ part proofs/retiming
 
 import parallel
 import ./exposure { Exposure, Shifts }
-import ./forecast { Incident, day_with }
+import ./forecast { Forecast, Incident, day_with, is_on_time_after }
 import ./maxplus { lanes }
 import ./moved_day { are_within_reach, is_shifted }
 import ./moves { Move, Shift, Ties, is_least, is_possible }
@@ -13,8 +13,11 @@ import ./timetable { Timetable }
 // Making this move would take `saves` off departures' total lateness.
 pub data Proposal { move: Move, others_moved: Int, saves: Int }
 
-// `total` is departures' lateness before any move.
-pub data Retiming { total: Size, best_first: List<Proposal> }
+pub data Retiming {
+  total: Size,     // departures' lateness before any move
+  recovers: Bool,  // whether, before any move, every day is on time after the last repeat
+  best_first: List<Proposal>,
+}
 
 // What `retime` is asked about.
 spec data Question { timetable: Timetable, days: List<List<Incident>>, last_repeat: Int }
@@ -56,6 +59,8 @@ pub fn Retiming.new(
   spec question = Question { timetable, days, last_repeat }
   require count > 0
   claim result.total == question.total(timetable)
+  claim result.recovers
+    == every day in days { is_on_time_after(day_with(timetable, day), last_repeat) }
 
   // Each listed move is allowed, and saves just what it's said to.
   claim every proposal in result.best_first {
@@ -74,7 +79,11 @@ pub fn Retiming.new(
   }
 
   // One move shifts everything the same way, and nothing further than itself.
-  exposures = all_exposures(timetable, days, last_repeat, reach: length)
+  (exposures, recovers) = parallel.both_complete(
+    () => all_exposures(timetable, days, last_repeat, reach: length),
+    () => days.all(day => Forecast(timetable, day, last_repeat).recovers),
+  )
+
   ties = Ties(timetable)
   trials = all_moves(timetable, length)
   asked: ProofOnly<Question> = proof_only(question)
@@ -93,7 +102,7 @@ pub fn Retiming.new(
   prove every move in trials { question.accounts_for(move, best_first, 0) }
   prove every proposal in best_first { question.saves(proposal.move, proposal.saves) }
   best_first.truncate(count)
-  Retiming { total: exposures.sum(exposed => exposed.total), best_first }
+  Retiming { total: exposures.sum(exposed => exposed.total), recovers, best_first }
 }
 
 spec fn is_greatest_first(listed: [Proposal]) -> Bool {
