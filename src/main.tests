@@ -779,6 +779,42 @@ test "retime says that trams are still late just when delay would, on any of its
   })
 }
 
+const left_out = "Moves left out because a time would fall before 0:00 or after 168:00"
+
+test "retime counts the moves that would go out of range, whether or not they'd help"
+    with scenarios {
+  with_tool(() => {
+    expect run_command("retime - 5-malvern=5m", input: malvern.utf8_lossy().replace("14:", "0:"))
+      == printed("""
+        Departures are late by 16m in all.
+
+        Where a new time would help, if just one move were made:
+        Saves  Others moved  Move
+        1m30s             1  5-anzac=+1m
+           1m             0  5-uni=+1m
+           1m             0  72-anzac=+1m
+           1m             1  72-uni-in=+1m
+          30s             0  72-uni=+1m
+
+        {left_out}: 1
+        """)
+
+    held = "repeat 10m\ndepart a 0:00\ndepart b 0:04 fixed\ngap a b 4m\n"
+    expect run_command("retime - a=3m", input: held)
+      == printed("Departures are late by 6m in all.\n\nNo move of 1m would help.\n\n{left_out}: 1")
+
+    circuit = "repeat 10m\ndepart a 0:00\ndepart b 0:05\ndepart c 0:07\ngap a b 4m\ngap b a 5m +1\n"
+    expect run_command("retime - c=1m a=3m --separately --for 10m", input: circuit) == printed("""
+      Departures are late by 9m in all.
+      {still_late(2)}
+
+      No move of 1m would help.
+
+      {left_out}: 1
+      """)
+  })
+}
+
 // The length in "by 16m in all", which `delay` leaves out if nothing is late.
 fn total_in(output: Str) -> Int {
   if output == "Everything is on time.\n" { return 0 }
