@@ -815,6 +815,23 @@ test "retime counts the moves that would go out of range, whether or not they'd 
   })
 }
 
+test "retime counts just the moves that move refuses for a time out of range" (seed: u64, by: u8)
+    with scenarios {
+  input = model.file_text(model.any_movable_draft(:sparse, seed), seed)
+  with_tool(() => {
+    var count = 0
+    for event in 0..Scale.sparse.events {
+      for sign in ["-", "+"] {
+        complaint = run_command("move - e{event}={sign}{by}s", input: input).stderr
+        if complaint.contains("before 0:00") or complaint.contains("after 168:00") { count += 1 }
+      }
+    }
+
+    advised = run_command("retime - e0=2m --for 20m --by {by}s", input: input).stdout
+    expect advised.cut_text("\n\n{left_out}: ").1 == if count > 0 { "{count}\n" } else { none }
+  })
+}
+
 // The length in "by 16m in all", which `delay` leaves out if nothing is late.
 fn total_in(output: Str) -> Int {
   if output == "Everything is on time.\n" { return 0 }
