@@ -43,4 +43,5 @@ None.
 - Rounding can make a loop of gaps push itself without end. The times that it pushes are out of range, and the refusal gives no amount for them. If a named or fixed time is in the way as well, the refusal names only events on one such loop. A push of 2^30 seconds (34 years) counts as one without end.
 - The warning that times moved far comes after the timetable, and only if all of that was printed. Its count is written like 1,200.
 - It's the time in the file that's put on a whole minute. If `repeat` has seconds, later repeats have them too.
+- A move that conflicts isn't counted as left out by `retime`, even if it would take a time out of range too. That count is written like 1200, as "Others moved" is.
 - "Others moved" counts arrivals as well as departures, and each once, however many repeats are followed.

@@ -54,6 +54,8 @@ Rounding also adds up along a run of tight gaps. If an event that you didn't nam
 
 If `delay` would say that trams are still late at the end of `--for`, on any of the days, `retime` says so once under its total, which is then cut off. That's about the timetable before any move.
 
+A move that `move` refuses isn't listed. `retime` ends by counting those that are refused because a time would fall before 0:00 or after 168:00, if there are any, whether or not they'd help. If you write a pattern as minutes past the hour, writing every time an hour later gets round 0:00.
+
 The exit code is 1 for a rejected timetable or a refused move, 2 for a wrong argument or a file that can't be read, 3 if output was lost, and 141 if its reader stopped early, as `head` does.
 
 ## Size
@@ -96,7 +98,7 @@ The rules:
 6. **Each saving from slack is exact.** If that gap's minimum is shortened by `--slack`, or to 0 if it's less, departures' total lateness in the repeats that are followed falls by just that much. *Only tested:* that the list has the ten best gaps, in order, or all that help if there are fewer.
 7. **`move` shifts times as little as it must.** The new times make your moves exactly, keep every gap and fixed time, and lie from 0:00 to 168:00. No other such times shift any event less. Moves are refused only if there are no such times. With `--whole-minutes`, only times that keep rule 10 count.
 8. **`retime`'s total and savings are exact,** in the repeats that are followed. Each listed move is of `--by`, and is one that `move` allows without `--whole-minutes`. It saves just what's shown, which is more than 0. *Only tested:* that `delay` gives the same total when it reads the moved file, dividing incidents into days for `--separately`, and "Others moved".
-9. **`retime` misses no better move.** The greatest saving comes first. No allowed move of `--by` that's left out saves more than the last one listed, or anything at all if fewer than ten are listed. *Only tested:* the order of ties, and that no move is listed twice.
+9. **`retime` misses no better move.** The greatest saving comes first. No allowed move of `--by` that's left out saves more than the last one listed, or anything at all if fewer than ten are listed. *Only tested:* the order of ties, that no move is listed twice, and the count of moves left out for being out of range.
 10. **With `--whole-minutes`, each time that moved, and that you didn't name, is on a whole minute.** Without it, nothing is rounded. *Only tested:* the warning, and that answers without the option are worded as they were before it was added.
 11. **The reason that a refusal gives is true.** *This is only tested,* with the events that it names. On whole minutes, the tests try every chain of gaps in small generated timetables.
 12. **`retime` is right about whether trams are still late** after the repeats that are followed, on any of its days, by the same measure as `delay` in rule 1.

@@ -233,7 +233,7 @@ fn retime(timetable: Timetable, holdups: [Holdup], options: RetimeOptions) {
   last_repeat = last_repeat_within(timetable, options.horizon)
   length = options.length.seconds
   found = Retiming(timetable, days, last_repeat, length, savings_shown)
-  with_output(() => print(render.best_moves(timetable, found, last_repeat, length)))
+  with_output(() => print(render.retiming(timetable, found, last_repeat, length)))
 }
 
 fn run(command: Command) {

@@ -7,7 +7,7 @@ import ./loops { Loop }
 import ./margins { Margin }
 import ./moves { Move, Refusal, Shift }
 import ./parser
-import ./retiming { Retiming }
+import ./retiming { Proposal, Retiming }
 import ./times { Seconds, clock_text, length_text, max_seconds }
 import ./timetable { Gap, Timetable }
 
@@ -176,20 +176,22 @@ pub fn move_text(name: Str, shift: Shift) -> Text {
   "{name}={if shift < 0 { "-" } else { "+" }}{length_text(shift.abs())}"
 }
 
-pub fn best_moves(
-  timetable: Timetable,
-  found: Retiming,
-  last_repeat: Size,
-  length: Seconds,
-) -> Text {
-  caveat = if found.recovers { "" } else { "{still_late(last_repeat)}\n" }
-  total = "Departures are late by {length_text(found.total)} in all.\n{caveat}\n"
-  if found.best_first.is_empty() {
-    return total + "No move of {length_text(length)} would help.\n"
+pub fn retiming(timetable: Timetable, found: Retiming, last_repeat: Size, length: Seconds) -> Text {
+  var text = "Departures are late by {length_text(found.total)} in all.\n"
+  if not found.recovers { text.add("{still_late(last_repeat)}\n") }
+  text.add("\n{best_moves(timetable, found.best_first, length)}")
+  if found.out_of_range > 0 {
+    text.add("\nMoves left out because a time would fall before 0:00 or after 168:00: ")
+    text.add("{found.out_of_range}\n")
   }
 
+  text
+}
+
+fn best_moves(timetable: Timetable, best_first: [Proposal], length: Seconds) -> Text {
+  if best_first.is_empty() { return "No move of {length_text(length)} would help.\n" }
   var rows: List<List<Text>> = [["Saves", "Others moved", "Move"]]
-  for proposal in found.best_first {
+  for proposal in best_first {
     rows.push([
       length_text(proposal.saves),
       "{proposal.others_moved}",
@@ -197,7 +199,6 @@ pub fn best_moves(
     ])
   }
 
-  total
-    + "Where a new time would help, if just one move were made:\n"
+  "Where a new time would help, if just one move were made:\n"
     + unicode.format_table(rows, [:right, :right])
 }

@@ -17,6 +17,7 @@ pub data Retiming {
   total: Size,     // departures' lateness before any move
   recovers: Bool,  // whether, before any move, every day is on time after the last repeat
   best_first: List<Proposal>,
+  out_of_range: Size,  // how many moves are refused because a time would be out of range
 }
 
 // What `retime` is asked about.
@@ -88,13 +89,13 @@ pub fn Retiming.new(
   trials = all_moves(timetable, length)
   asked: ProofOnly<Question> = proof_only(question)
   batches = parallel.filled_by(trials.size.ceil_div(lanes), batch => {
-    helpful(timetable, ties, exposures, trials.chunk_up_to(batch, lanes), asked)
+    try_moves(timetable, ties, exposures, trials.chunk_up_to(batch, lanes), asked)
   })
 
-  var best_first = batches.flatten()
+  var best_first = batches.map(batch => batch.helpful).flatten()
   prove every at in 0..trials.size { question.accounts_for(trials[at], best_first, 0) } by {
     prove trials.chunk_up_to(at / lanes, lanes)[at % lanes] == trials[at]
-    prove question.accounts_for(trials[at], batches[at / lanes], 0)
+    prove question.accounts_for(trials[at], batches[at / lanes].helpful, 0)
   }
 
   best_first.sort_by(proposal => proposal.rank(timetable))
@@ -102,7 +103,12 @@ pub fn Retiming.new(
   prove every move in trials { question.accounts_for(move, best_first, 0) }
   prove every proposal in best_first { question.saves(proposal.move, proposal.saves) }
   best_first.truncate(count)
-  Retiming { total: exposures.sum(exposed => exposed.total), recovers, best_first }
+  Retiming {
+    total: exposures.sum(exposed => exposed.total),
+    recovers,
+    best_first,
+    out_of_range: batches.sum(batch => batch.out_of_range),
+  }
 }
 
 spec fn is_greatest_first(listed: [Proposal]) -> Bool {
@@ -148,24 +154,26 @@ fn Proposal.rank(self, timetable: Timetable) -> (Int, Int, Int, Int) {
 // A move that's allowed, and each event's shift once it's made.
 data Made { move: Move, shifts: List<Shift> }
 
-// Returns those of the trials that are allowed and save something.
-fn helpful(
+// The trials that are allowed and save something, and how many would take a time out of range.
+data Batch { helpful: List<Proposal>, out_of_range: Size }
+
+fn try_moves(
   timetable: Timetable,
   ties: Ties,
   exposures: [Exposure],
   trials: [Move],
   question: ProofOnly<Question>,
-) -> List<Proposal> {
+) -> Batch {
   require trials.size <= lanes
   proved require ties.are_of(timetable), question.timetable == timetable
   proved require every move in trials { question.is_answered_by(exposures, move.shift.abs()) }
-  claim every proposal in result {
+  claim every proposal in result.helpful {
     question.is_helped_by(proposal) and trials.has(proposal.move)
   }
 
-  claim every move in trials { question.accounts_for(move, result, 0) }
+  claim every move in trials { question.accounts_for(move, result.helpful, 0) }
 
-  var allowed = List<Made>()
+  var allowed = List<Made>(), out_of_range: Size = 0
   for done, move in trials {
     invariant every made in allowed { made.is_right(timetable) and trials.has(made.move) }
     invariant every i in 0..done {
@@ -173,7 +181,8 @@ fn helpful(
         or any made in allowed { made.move == trials[i] }
     }
 
-    shifts = moves.least_shifts(timetable, ties, [move], :any_second) catch moves.Refusal(_) {
+    shifts = moves.least_shifts(timetable, ties, [move], :any_second) catch refusal {
+      if refusal is :out_of_range(_) { out_of_range += 1 }
       continue
     }
 
@@ -193,7 +202,7 @@ fn helpful(
     found.push(Proposal { move: made.move, others_moved, saves: saves[k] })
   }
 
-  found
+  Batch { helpful: found, out_of_range }
 }
 
 fn side_by_side(allowed: [Made], events: Size) -> List<Shifts> {

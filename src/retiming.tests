@@ -24,6 +24,17 @@ fn plain_rows(draft: Draft, days: [List<(Int, Int)>], last_repeat: Int, length: 
   rows.sorted_by(row => (-row.saves, row.others_moved))
 }
 
+// The moves that can't be made, but could if the whole timetable were at midweek.
+fn plain_out_of_range(draft: Draft, length: Int) -> Int {
+  midweek = model.shifted(draft, List.filled(draft.events.size, 84 * 3600 - draft.events[0].time))
+  List.filled_by(draft.events.size, at => at).sum(at => {
+    [-length, length].count(shift => {
+      model.shifts_after(draft, [(at, shift)]) is none
+        and model.shifts_after(midweek, [(at, shift)]) is not none
+    })
+  })
+}
+
 fn rows_of(timetable: Timetable, found: Retiming) -> List<Row> {
   found.best_first.map(proposal => Row {
     saves: proposal.saves,
@@ -50,10 +61,12 @@ test "each saving is what making the move would save, in order, and none is miss
   plain_days: List<List<(Int, Int)>> = if is_separate { held.map(one => [one]) } else { [held] }
   days = plain_days.map(day => day.map(((event, late)) => incident(timetable, "e{event}", late)))
   all = plain_rows(draft, plain_days, 3, Int(length))
+  out_of_range = plain_out_of_range(draft, Int(length))
   for count in [3, 2 * scale.events] {
     found = Retiming(timetable, days, 3, Int(length), count)
     expect found.total == plain_days.sum(day => model.total_lateness(draft, day, 3))
     expect rows_of(timetable, found) == all.first_items(count)
+    expect found.out_of_range == out_of_range
   }
 }
 
