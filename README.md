@@ -8,6 +8,8 @@ Shows how a late tram delays others through shared vehicles, crews and track, an
     tmp/trams retime examples/malvern.trams 5-malvern=5m
     tmp/trams move examples/malvern.trams 5-malvern=-1m > tmp/new.trams
 
+To save a move, send it to a **new** file, as above, and rename that once `move` has succeeded. **Never write `trams move FILE ... > FILE`, which erases the timetable:** the shell empties the file before `trams` can read it.
+
 ## The timetable
 
     repeat 10m
@@ -42,7 +44,7 @@ Lengths are whole seconds, written like `90s` or `1h4m30s`. Lengths and times go
 
 **`trams chains FILE [--repeats 1]`** prints a CSV table of the longest chain of required time, in seconds, from each event (a row) to each event (a column) that many repeats later, up to a week. A blank means that there's no chain.
 
-**`trams move FILE EVENT=+2m EVENT=-30s... [--whole-minutes]`** moves each of those events later or earlier by exactly that much, in every repeat, and `+0s` holds one still. Every other event moves as little as keeps every gap. It prints the file as it was, except that each time that moved is written like `09:02:00`. It refuses, and names the events, if two named or fixed times conflict, if a fixed time is to be moved, or if a time would fall before 0:00 or after 168:00.
+**`trams move FILE EVENT=+2m EVENT=-30s... [--whole-minutes]`** moves each of those events later or earlier by exactly that much, in every repeat, and `+0s` holds one still. Every other event moves as little as keeps every gap. It prints the file as it was, except that each time that moved is written like `09:02:00`. It refuses, and names the events, if two named or fixed times conflict, if a fixed time is to be moved, or if a time would fall before 0:00 or after 168:00. Save what it prints in another file, since `> FILE` erases the timetable.
 
 With `--whole-minutes`, each event that has to move, and that you didn't name, goes on the same way until its time is a whole minute, and pushes others from there. So `5-malvern=-1m` puts `5-malvern-in` at 14:16:00, not 14:16:30. Named events still move by exactly what you asked, and times that don't move keep their seconds. Rounding uses up slack, so a move that's allowed without the option may be refused with it: it may reach a fixed or named time, or a loop of gaps may have too little slack for whole minutes. The gaps between two events are blamed only if they're too tight without going round a loop. Otherwise the refusal names events that would be pushed without end, and at least one is on the loop.
 
