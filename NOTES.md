@@ -19,7 +19,7 @@ None.
 
 ## Other rules
 - A departure absorbs the most that it can be late without making any other departure late, or itself in a later repeat. A late arrival alone doesn't count.
-- The tightest loop is the one with the least slack for each repeat that it spans, even if another has less in total.
+- The tightest loop is the one with the least slack for each repeat that it spans, even if another has less in total. If several are as tight, one is shown, and the tie isn't mentioned.
 - Two events may not wait for each other, even with gaps of zero. The timetable is rejected, and the events are named.
 - The tables that SIMD multiplies needn't be dense.
 - A gap is named by its events and its reason, and by its line only if it has no reason. So two gaps may look alike.

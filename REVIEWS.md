@@ -52,3 +52,7 @@ These keep the written rules too. The seven points above are still open.
 10. **Advice can name two different gaps alike.** With `a` at 9:00 and `b` at 9:04 every 10m, `gap a b 4m "crew"` and `gap a b 13m +1 "crew"`, `delay FILE a=90s` lists `a -> b (crew)` twice, saving 1m and 30s. Nothing says which is which. NOTES.md allows it. Should such gaps show their lines?
 11. **`report` doesn't say when another loop is just as tight.** With two separate loops that have no slack, it shows one as "where slack would help most in the long run". Slack there leaves the other's delays lasting for ever, and only the "Returns above" column hints at it. Should it mention the tie?
 12. **`trams move FILE ... > FILE` erases the timetable.** The shell empties the file first, as it would for any command, and `trams` then says "there's no line such as: repeat 20m". Redirecting is the only way to save a move, so it's an easy slip. Should README.md warn of it, or `move` offer to save the file?
+
+## The owner's answers
+
+Points 1, 2, 4, 8 and 12 were changed by the ticket "Five ways that move and retime mislead us". Points 3, 5, 6, 7, 9, 10 and 11 are settled, and stay as they are. None is open.
