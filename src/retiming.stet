@@ -98,6 +98,10 @@ pub fn Retiming.new(
     prove question.accounts_for(trials[at], batches[at / lanes].helpful, 0)
   }
 
+  prove every proposal in best_first {
+    question.is_helped_by(proposal) and trials.has(proposal.move)
+  }
+
   best_first.sort_by(proposal => proposal.rank(timetable))
   prove is_greatest_first(best_first)
   prove every move in trials { question.accounts_for(move, best_first, 0) }
