@@ -162,7 +162,6 @@ simd fn replay(
     invariant ring.size == ring_size
       and is_window_on(whole, ring, at)
       and has_followed(forecast, changes, whole, next_link)
-    invariant every j in next_link..forecast.links.size { forecast.links[j].from >= at }
     invariant every k in 0..lanes { saves[k] == saved(forecast, changes, k, at) }
 
     proof is_final(forecast, changes, whole, next_link, at)
@@ -197,9 +196,7 @@ inline fn starting_ring(forecast: Forecast, size: Size) -> List<Lateness> {
   claim result.size == size and has_origins(forecast, result, forecast.origins.size)
 
   var ring: List<Lateness> = List.filled(size, [0; lanes])
-  for done, origin in forecast.origins {
-    invariant ring.size == size and has_origins(forecast, ring, done)
-
+  for origin in forecast.origins {
     ring[origin.delay] = [max(ring[origin.delay][0], i32(origin.late)); lanes]
   }
 

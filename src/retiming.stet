@@ -79,8 +79,8 @@ pub fn Retiming.new(
     }
   }
 
-  // One move shifts everything the same way, and nothing further than itself.
   (exposures, recovers) = parallel.both_complete(
+    // One move shifts everything the same way, and nothing further than itself.
     () => all_exposures(timetable, days, last_repeat, reach: length),
     () => days.all(day => Forecast(timetable, day, last_repeat).recovers),
   )
@@ -196,10 +196,6 @@ fn try_moves(
   saves = exposure.savings(exposures, side_by_side(allowed, timetable.events.size))
   var found = List<Proposal>()
   for k, made in allowed {
-    invariant every proposal in found {
-      question.is_helped_by(proposal) and trials.has(proposal.move)
-    }
-
     proof saves_truly(question, exposures, made, saves[k])
     if saves[k] <= 0 { continue }
     others_moved = made.shifts.count(shift => shift != 0) - 1

@@ -222,7 +222,6 @@ proof fn has_origin_or_link(forecast: Forecast, changes: Changes, lane: Int, at:
     other => other.event == gap.from and other.repeat == delay.repeat - gap.repeats
   ) else -1
   prove from >= 0
-  prove any link in forecast.links { link.from == from and link.gap == cause }
   j = forecast.links.find_where(link => link.from == from and link.gap == cause) else -1
   leads_forward(forecast, j)
   prove forecast.links[j].to == at

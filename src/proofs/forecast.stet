@@ -135,7 +135,6 @@ proof fn skips_to(plain: Day, front: Front, delays: [Delay], now: Int, next: Int
   claim are_all_delays(plain, delays, now, event)
   claim event == front.row.size or front.row[event] == plain.late(event, now)
 
-  unfold front.has_reached(plain, now, next)
   if next == front.row.size { return }
   if next == event { return }
 
