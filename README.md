@@ -98,15 +98,14 @@ The rules:
 4. **"Absorbs" is exact, for every departure.** That much lateness, or less, makes no other departure late, nor this one in a later repeat. One second more delays the departure under "Then holds up". Both columns are written as they were found, and "any" means at least 34 years. *Only tested:* "Returns above" and "reaches".
 5. **The tightest loop is really in the timetable, and no loop is tighter.** Its total slack and its number of repeats are right, and a loop is found whenever there is one.
 6. **Each saving from slack is exact.** If that gap's minimum is shortened by `--slack`, or to 0 if it's less, departures' total lateness in the repeats that are followed falls by just that much. *Only tested:* that the list has the ten best gaps, in order, or all that help if there are fewer.
-7. **`move` shifts times as little as it must.** The new times make your moves exactly, keep every gap and fixed time, and lie from 0:00 to 168:00. No other such times shift any event less. Moves are refused only if there are no such times. With `--whole-minutes`, only times that keep rule 10 count.
+7. **`move` shifts times as little as it must.** The new times make your moves exactly, keep every gap and fixed time, and lie from 0:00 to 168:00. With `--whole-minutes`, each time that moved, and that you didn't name, is also on a whole minute. No other such times shift any event less. Moves are refused only if there are no such times. *Only tested:* the warning.
 8. **`retime`'s total and savings are exact,** in the repeats that are followed. Each listed move is of `--by`, and is one that `move` allows without `--whole-minutes`. It saves just what's shown, which is more than 0. *Only tested:* that `delay` gives the same total when it reads the moved file, dividing incidents into days for `--separately`, and "Others moved".
 9. **`retime` misses no better move.** The greatest saving comes first. No allowed move of `--by` that's left out saves more than the last one listed, or anything at all if fewer than ten are listed. *Only tested:* the order of ties, that no move is listed twice, and the count of moves left out for being out of range.
-10. **With `--whole-minutes`, each time that moved, and that you didn't name, is on a whole minute.** Without it, nothing is rounded. *Only tested:* the warning, and that answers without the option are worded as they were before it was added.
-11. **The reason that a refusal gives is true.** *This is only tested,* with the events that it names. On whole minutes, the tests try every chain of gaps in small generated timetables.
-12. **`retime` is right about whether trams are still late** after the repeats that are followed, on any of its days, by the same measure as `delay` in rule 1.
+10. **The reason that a refusal gives is true.** *This is only tested,* with the events that it names. On whole minutes, the tests try every chain of gaps in small generated timetables.
+11. **`retime` is right about whether trams are still late** after the repeats that are followed, on any of its days, by the same measure as `delay` in rule 1.
 
 The table that `chains` prints is only tested, though one vector product inside it is proved. The vector products behind rules 6 and 8 are proved too.
 
 Rule 1 is also checked on every run: `delay` works out each lateness a second time, and would stop with no forecast if the two differed.
 
-The tests compare the forecasts, the report's figures, the savings, the moves and their ranking, the table of chains and the layout of the long tables with separate plain calculations, on generated timetables. Splitting lines and reading times are compared with plain versions too. test/network.py tries rules 1 to 8, 10 and 11 on the built program with a network of 24 routes, against calculations from the file as it's written, and test/growth.py checks how the time of `report` grows. The rest of reading the file and wording the output is tested by examples.
+The tests compare the forecasts, the report's figures, the savings, the moves and their ranking, the table of chains and the layout of the long tables with separate plain calculations, on generated timetables. Splitting lines and reading times are compared with plain versions too. test/network.py tries rules 1 to 8 and 10 on the built program with a network of 24 routes, against calculations from the file as it's written, and test/growth.py checks how the time of `report` grows. The rest of reading the file and wording the output is tested by examples.

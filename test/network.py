@@ -1,5 +1,5 @@
 #!/usr/bin/env python3
-"""Tries rules 1 to 8, 10 and 11 in NOTES.md on the built program, $PROGRAM, with a whole network.
+"""Tries rules 1 to 8 and 10 in NOTES.md on the built program, $PROGRAM, with a whole network.
 
 The expected answers come from the file as it's written, so they'd show an event or a gap that the
 program lost while it read or reordered them.
