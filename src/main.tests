@@ -857,3 +857,124 @@ test "making a listed move and running delay again saves what retime said" (
     }
   })
 }
+
+// A tram changes drivers at c, and another follows it on to shared track.
+const driver_change = """
+  repeat 15m
+  depart a 8:00
+  arrive b 8:06
+  depart c 8:09
+  depart d 8:11
+  gap a b 5m "running time"
+  gap b c 2m30s "change drivers"
+  gap c a 5m +1
+  gap c d 1m30s "shared track"
+
+  """
+
+test "the report covers departures on a loop and off it" with scenarios {
+  with_tool(() => {
+    expect run_command("report - --late 2m", input: driver_change) == printed("""
+      4 events and 4 gaps, every 15m. No gap is broken.
+
+      How much lateness each departure can absorb, least first:
+      Time      Departure  Absorbs  Then holds up  Returns above  2m reaches
+      08:09:00  c              30s  d                      2m30s           2
+      08:00:00  a            1m30s  c                      2m30s           1
+      08:11:00  d              any  -                      never           0
+
+      The tightest loop, where slack would help most in the long run:
+      Minimum  Slack  Gap
+           5m     1m  a -> b (running time)
+        2m30s    30s  b -> c (change drivers)
+           5m     1m  c -> a (gap on line 8)
+
+      It needs 12m30s of the 15m in 1 repeat. A delay on it shrinks by only 2m30s each time round.
+      With these gaps, no timetable could repeat in less than 12m30s.
+      """)
+  })
+}
+
+test "a delay comes round to its own tram in the next repeat" with scenarios {
+  with_tool(() => {
+    expect run_command("delay - a=4m", input: driver_change) == printed("""
+      Scheduled  Predicted   Late  Event  Held up by
+      08:00:00   08:04:00      4m  a      the incident
+      08:06:00   08:09:00      3m  b      a (running time)
+      08:09:00   08:11:30   2m30s  c      b (change drivers)
+      08:11:00   08:13:00      2m  d      c (shared track)
+      08:15:00   08:16:30   1m30s  a      c (gap on line 8)
+      08:21:00   08:21:30     30s  b      a (running time)
+
+      4 departures are late, by 10m in all.
+      Everything is on time after 08:21:30.
+
+      Where slack would help, if just one minimum gap were shorter:
+      Saves  Shorter by  Gap
+         3m          1m  a -> b (running time)
+         3m          1m  b -> c (change drivers)
+         1m          1m  c -> a (gap on line 8)
+         1m          1m  c -> d (shared track)
+      """)
+  })
+}
+
+test "an event that leads nowhere has a row of blanks" with scenarios {
+  with_tool(() => {
+    expect run_command("chains -", input: driver_change) == printed("""
+      from,a,b,c,d
+      a,750,1050,1200,1290
+      b,450,750,900,990
+      c,300,600,750,840
+      d,,,,
+      """)
+  })
+}
+
+test "a mistake in a line is reported alone, before a broken gap" with scenarios {
+  broken = driver_change.replace("2m30s", "3m1s")
+  with_tool(() => {
+    expect run_command("check -", input: broken) == refused(1, """
+      line 7: c at 08:09:00 has to be at least 3m1s after b at 08:06:00 (change drivers), so it's 1s too soon
+      """)
+    expect run_command("check -", input: broken + "gate a d 1m\n")
+      == refused(1, "line 10: expected repeat, depart, arrive or gap")
+  })
+}
+
+test "two byte order marks and CR LF are kept" with scenarios {
+  input = "\u{feff}\u{feff}" + driver_change.replace("\n", "\r\n")
+  stdout = input.replace("8:09", "08:10:00").replace("8:11", "08:11:30")
+  with_tool(() => {
+    expect run_command("move - c=+1m", input: input) == CommandResult { stdout }
+  })
+}
+
+test "two moves toward each other may conflict" with scenarios {
+  with_tool(() => {
+    expect run_command("move - a=+2m d=-1m", input: driver_change) == refused(
+      1,
+      "the move of a conflicts with the move of d: the gaps between them have too little slack",
+    )
+  })
+}
+
+test "a move conflicts with itself if rounding comes back to it" with scenarios {
+  input = "repeat 10m\ndepart a 9:00\narrive b 9:04:30\ngap a b 4m30s\ngap b a 5m30s +1\n"
+  with_tool(() => {
+    expect run_command("move - a=+1m --whole-minutes", input: input) == refused(
+      1,
+      "the move of a conflicts with itself: a loop of gaps back to it has too little slack for whole minutes",
+    )
+  })
+}
+
+test "times that are out of range or pushed without end are listed together, in order of time"
+    with scenarios {
+  input = "repeat 10m\ndepart a 167:50\ndepart b 167:51\narrive c 167:55:30\ndepart d 167:52\n"
+    + "gap a b 1m\ngap a d 2m\ngap b c 4m30s\ngap c b 5m30s +1"
+  with_tool(() => {
+    expect run_command("move - a=+9m --whole-minutes", input: input)
+      == refused(1, "b {no_end}\ntrams: d would have to be 1m after 168:00\ntrams: c {no_end}")
+  })
+}
