@@ -12,15 +12,24 @@ pub data Move { event: Size, shift: Shift }
 // Where an event that's pushed may land.
 pub type Landing = any_second | whole_minute
 
-// A shift that would take a time out of range. It's none if the event is pushed without end.
-pub data Overrun { event: Size, shift: Int? }
-
-pub type Refusal =
+// Something that stops the moves from being made.
+pub type Obstacle =
   | fixed(event: Size)
   // A chain of gaps between them is too tight, without going round a loop on the way. `other` is
-  // named too, or else fixed. On whole minutes, it may be `moved` itself.
+  // named too, or else fixed.
   | conflict(moved: Size, other: Size)
-  | out_of_range(needed: List<Overrun>)
+  // A chain of gaps from the named event back to itself is too tight for whole minutes.
+  | conflict_with_itself(moved: Size)
+  | out_of_range(event: Size, shift: Int)
+  // The event is on a loop that's too tight for whole minutes, or is pushed by one.
+  | pushed_without_end(event: Size)
+
+// A fixed event or a conflict is given alone. Other obstacles are in order of their events.
+pub data Refusal { obstacles: List<Obstacle> }
+
+pub fn Refusal.is_for_range(self) -> Bool {
+  @obstacles.any(obstacle => obstacle is :out_of_range(_, _))
+}
 
 // Whether the shifted timetable keeps every gap and fixed time, and makes the moves exactly. On
 // whole minutes, each other time that moves has to land on one.
@@ -124,7 +133,10 @@ pub fn least_shifts(
       asked[i].event >= spread.shifts.size or spread.shifts[asked[i].event] == 0
     }
 
-    if move.shift != 0 and timetable.events[move.event].is_fixed { fail Refusal.fixed(move.event) }
+    if move.shift != 0 and timetable.events[move.event].is_fixed {
+      fail Refusal { obstacles: [:fixed(move.event)] }
+    }
+
     event = u32(move.event)
     spread.set(Push { event, shift: move.shift }, event)
   }
@@ -212,9 +224,8 @@ inline fn Spread.pass_on(
   if needed <= so_far { return }
 
   event = u32(tie.other)
-  if timetable.events[event].is_fixed { fail Refusal.conflict(@move_behind(push.event), event) }
-  if @pushers[event] == event or so_far < 0 {
-    fail Refusal.conflict(@move_behind(push.event), @move_behind(event))
+  if timetable.events[event].is_fixed or @pushers[event] == event or so_far < 0 {
+    fail @blame(timetable, push.event, event)
   }
 
   if landing is :any_second {
@@ -251,34 +262,47 @@ inline fn Spread.pass_on(
   // An endless shift gets through any slack, so the pushers will soon stop showing the loop. If
   // they don't show it even now, this event stands for it.
   if distance == endless and @endless_loop.is_empty() {
-    source = @source(event)
-    @endless_loop = if source.size > 1 { source } else { [event] }
+    @endless_loop = if @source(event) is :endless_loop(events) { events } else { [event] }
   }
 }
 
-// The named event whose move pushed this one. But pushes that have come round a loop would go round
-// it for ever, and the gaps on from it aren't to blame. So if there's such a loop, it fails.
-fn Spread.move_behind(self, event: u32) -> u32 {
-  source = if @endless_loop.is_empty() { @source(event) } else { @endless_loop }
-  if @pushers[source[0]] == source[0] { return source[0] }
-  fail Refusal.out_of_range(source.sorted().map(pushed => Overrun { event: pushed, shift: none }))
+// Why `pusher` can't push `blocked`. Pushes that have come round a loop would go round it for ever,
+// so if there's such a loop, it's to blame, and not the gaps that lead on from it.
+fn Spread.blame(self, timetable: Timetable, pusher: u32, blocked: u32) -> Refusal {
+  if not @endless_loop.is_empty() { return blame_loop(@endless_loop) }
+  rival: Source = if timetable.events[blocked].is_fixed { :held(blocked) } else { @source(blocked) }
+  match (@source(pusher), rival) {
+    (:endless_loop(events), _) | (_, :endless_loop(events)) => blame_loop(events)
+    (:held(moved), :held(other)) if moved == other => Refusal {
+      obstacles: [:conflict_with_itself(moved)],
+    }
+    (:held(moved), :held(other)) => Refusal { obstacles: [:conflict(moved, other)] }
+  }
 }
 
-// Follows an event's pushers back, to a named event or else to the events of a loop.
-fn Spread.source(self, event: u32) -> List<u32> {
+fn blame_loop(events: [u32]) -> Refusal {
+  Refusal { obstacles: events.sorted().map(event => Obstacle.pushed_without_end(event)) }
+}
+
+// What decides an event's shift: an event that's named or fixed, or a loop that pushes itself.
+type Source = held(event: u32) | endless_loop(events: List<u32>)
+
+// Follows the pushers back from an event that's named or has been pushed.
+fn Spread.source(self, event: u32) -> Source {
   var start = event
   for _ in 0..@pushers.size {
-    if @pushers[start] == start { break }
+    if @pushers[start] == start { return :held(start) }
     start = @pushers[start]
   }
 
+  // That was a step for every event, so it has ended on a loop.
   var events: List<u32> = [start], at = @pushers[start]
   while at != start {
     events.push(at)
     at = @pushers[at]
   }
 
-  events
+  :endless_loop(events)
 }
 
 // How far a time goes to reach a whole minute that's at least `distance` away. `way` is 1 for
@@ -292,12 +316,13 @@ fn check_range(timetable: Timetable, shifts: [WideShift]) {
   claim succeeds
     == every e, event in timetable.events { 0 <= event.time + shifts[e] <= max_seconds }
 
-  var outside = List<Overrun>()
+  var obstacles = List<Obstacle>()
   for event, shift in shifts {
-    if shift != 0 and not (0 <= timetable.events[event].time + shift <= max_seconds) {
-      outside.push(Overrun { event, shift: if shift.abs() == endless { none } else { shift } })
-    }
+    if shift == 0 or 0 <= timetable.events[event].time + shift <= max_seconds { continue }
+    obstacles.push(
+      if shift.abs() == endless { :pushed_without_end(event) } else { :out_of_range(event, shift) }
+    )
   }
 
-  if not outside.is_empty() { fail Refusal.out_of_range(outside) }
+  if not obstacles.is_empty() { fail Refusal { obstacles } }
 }

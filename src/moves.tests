@@ -11,6 +11,16 @@ fn shifts_for(
   least_shifts(timetable, Ties(timetable), all, landing).map(shift => Int(shift))
 }
 
+// Nothing is in the way of moves that are made.
+fn obstacles_to(
+  timetable: Timetable,
+  asked: [(Int, Int)],
+  landing: Landing = :any_second,
+) -> List<Obstacle> {
+  _ = shifts_for(timetable, asked, landing) catch refusal { return refusal.obstacles }
+  []
+}
+
 test "moves are made or refused as the plain version says, and a refusal's reason is true" (
   scale: Scale,
   seed: u64,
@@ -32,20 +42,20 @@ fn check_moves(timetable: Timetable, asked: [(Int, Int)]) {
   draft = model.as_draft(timetable)
   shifts = shifts_for(timetable, asked) catch refusal {
     expect model.shifts_after(draft, asked) is none
-    match refusal {
-      :fixed(event) => {
+    match refusal.obstacles {
+      [:fixed(event)] => {
         expect draft.events[event].is_fixed and asked.any(move => move.0 == event and move.1 != 0)
       }
-      :conflict(moved, other) => {
+      [:conflict(moved, other)] => {
         // Those two can't both be kept even if nothing else is named or fixed.
         var alone = copy draft
         for at, edit event in alone.events { event.is_fixed = event.is_fixed and at == other }
         pair = asked.filter(move => move.0 == moved or move.0 == other)
         expect moved != other and model.shifts_after(alone, pair) is none
       }
-      :out_of_range(needed) => for overrun in needed {
-        expect overrun.shift is some(shift)
-          and not (0 <= draft.events[overrun.event].time + shift <= 168 * 3600)
+      else => for obstacle in refusal.obstacles {
+        expect obstacle is :out_of_range(event, shift)
+          and not (0 <= draft.events[event].time + shift <= 168 * 3600)
       }
     }
 
@@ -69,21 +79,21 @@ test "two moves may use up all the slack between them, and no more" {
   timetable = rejection.accept(three_stops)
   expect shifts_for(timetable, [(0, 90), (2, -30)]) == [90, 30, -30]
   expect shifts_for(timetable, [(0, 30), (2, -90)]) == [30, -30, -90]
-  expect shifts_for(timetable, [(0, 90), (2, -31)]) fails :conflict(2, 0)
+  expect obstacles_to(timetable, [(0, 90), (2, -31)]) == [:conflict(2, 0)]
 }
 
 test "a move of nothing holds an event still, even a fixed one" {
   timetable = rejection.accept(three_stops.replace("0:11", each("0:11", "0:11 fixed")))
   expect shifts_for(timetable, [(0, 120), (2, 0)]) == [120, 60, 0]
-  expect shifts_for(timetable, [(0, 121), (2, 0)]) fails :conflict(0, 2)
+  expect obstacles_to(timetable, [(0, 121), (2, 0)]) == [:conflict(0, 2)]
 }
 
 test "a time may reach 0:00 or 168:00, but not pass it" {
   timetable = rejection.accept(three_stops)
   expect shifts_for(timetable, [(2, -180)]) == [-60, -120, -180]
-  expect shifts_for(timetable, [(2, -181)]) fails :out_of_range([Overrun { event: 0, shift: -61 }])
+  expect obstacles_to(timetable, [(2, -181)]) == [:out_of_range(0, -61)]
   expect shifts_for(timetable, [(1, 604_200)]) == [0, 604_200, 604_140]
-  expect shifts_for(timetable, [(1, 604_201)]) fails :out_of_range([Overrun { event: 2, .. }])
+  expect obstacles_to(timetable, [(1, 604_201)]) == [:out_of_range(2, 604_141)]
 }
 
 test "on whole minutes, times and refusals are those of the plain version" (
@@ -108,18 +118,19 @@ test "on whole minutes, times and refusals are those of the plain version" (
 fn check_whole_minutes(timetable: Timetable, asked: [(Int, Int)]) {
   draft = model.as_draft(timetable)
   if asked.any(move => move.1 != 0 and draft.events[move.0].is_fixed) {
-    expect shifts_for(timetable, asked, :whole_minute) fails :fixed(_)
+    expect obstacles_to(timetable, asked, :whole_minute) is [:fixed(_)]
     return
   }
 
   expected = model.whole_minute_shifts(draft, asked) else {
     // The pushes reach a named or fixed time, perhaps by way of a loop that never settles.
     _ = shifts_for(timetable, asked, :whole_minute) catch refusal {
-      expect match refusal {
-        :fixed(_) => false
-        :conflict(_, _) => true
-        :out_of_range(needed) => not needed.is_empty() and needed.all(overrun => {
-          overrun.shift is none and model.is_pushed_without_end(draft, asked, overrun.event)
+      expect match refusal.obstacles {
+        [] => false
+        [:conflict(_, _)] | [:conflict_with_itself(_)] => true
+        else => refusal.obstacles.all(obstacle => {
+          obstacle is :pushed_without_end(event)
+            and model.is_pushed_without_end(draft, asked, event)
         })
       }
 
@@ -129,14 +140,20 @@ fn check_whole_minutes(timetable: Timetable, asked: [(Int, Int)]) {
     panic("the moves should have been refused")
   }
 
-  var outside = List<Overrun>()
+  var outside = List<Obstacle>()
   for event, shift in expected {
     if 0 <= draft.events[event].time + shift <= 168 * 3600 { continue }
-    outside.push(Overrun { event, shift: if shift.abs() == model.for_ever { none } else { shift } })
+    outside.push(
+      if shift.abs() == model.for_ever {
+        :pushed_without_end(event)
+      } else {
+        :out_of_range(event, shift)
+      }
+    )
   }
 
   shifts = shifts_for(timetable, asked, :whole_minute) catch refusal {
-    expect refusal == :out_of_range(outside) and not outside.is_empty()
+    expect refusal.obstacles == outside and not outside.is_empty()
     return
   }
 
@@ -170,24 +187,29 @@ fn check_reason(draft: Draft, asked: [(Int, Int)], refusal: Refusal) {
   is_held = model.held_events(draft, asked)
   var times = draft.events.map(event => Int(event.time))
   for (event, shift) in asked { times[event] += shift }
-  match refusal {
-    :fixed(event) => {
+  match refusal.obstacles {
+    [:fixed(event)] => {
       expect draft.events[event].is_fixed and times[event] != draft.events[event].time
     }
-    :conflict(moved, other) => {
-      expect is_held[other] and times[moved] != draft.events[moved].time
+    [:conflict(moved, other)] => {
+      expect moved != other and is_held[other] and times[moved] != draft.events[moved].time
       is_later = times[moved] > draft.events[moved].time
       (first, last) = if is_later { (moved, other) } else { (other, moved) }
       expect model.is_too_tight(draft, (first, times[first]), (last, times[last]), is_held)
     }
-    :out_of_range(needed) => {
+    [:conflict_with_itself(moved)] => {
+      expect times[moved] != draft.events[moved].time
+      expect model.is_too_tight(draft, (moved, times[moved]), (moved, times[moved]), is_held)
+    }
+    else => {
       var without_end = List<Int>()
-      for overrun in needed {
-        if overrun.shift is some(shift) {
-          expect not (0 <= draft.events[overrun.event].time + shift <= 168 * 3600)
+      for obstacle in refusal.obstacles {
+        if obstacle is :pushed_without_end(event) {
+          expect model.is_pushed_without_end(draft, asked, event)
+          without_end.push(event)
         } else {
-          expect model.is_pushed_without_end(draft, asked, overrun.event)
-          without_end.push(overrun.event)
+          expect obstacle is :out_of_range(event, shift)
+            and not (0 <= draft.events[event].time + shift <= 168 * 3600)
         }
       }
 
@@ -207,19 +229,18 @@ test "an event pushes others from its rounded time, which a fixed or named time 
   expect shifts_for(rejection.accept(free), [(0, 11)], :whole_minute) == [11, 60, 60]
   expect shifts_for(rejection.accept(free), [(2, -11)], :whole_minute) == [-60, -60, -11]
   expect shifts_for(rejection.accept(free), [(0, 11), (2, 50)], :whole_minute) == [11, 60, 50]
-  expect shifts_for(rejection.accept(free), [(0, 11), (2, 49)], :whole_minute) fails :conflict(0, 2)
+  expect obstacles_to(rejection.accept(free), [(0, 11), (2, 49)], :whole_minute)
+    == [:conflict(0, 2)]
 
   fixed = rejection.accept(free.replace("0:11", "0:11 fixed"))
   expect shifts_for(fixed, [(0, 11)]) == [11, 1, 0]
-  expect shifts_for(fixed, [(0, 11)], :whole_minute) fails :conflict(0, 2)
+  expect obstacles_to(fixed, [(0, 11)], :whole_minute) == [:conflict(0, 2)]
 }
 
 test "rounding may take an event further than the longest move" {
   timetable = rejection.accept("repeat 1h\ndepart a 0:00\ndepart b 0:00:30\ngap a b 30s")
   expect shifts_for(timetable, [(0, 604_770)], :whole_minute) == [604_770, 604_770]
-  expect shifts_for(timetable, [(0, 604_800)], :whole_minute) fails :out_of_range([
-    Overrun { event: 1, shift: 604_830 },
-  ])
+  expect obstacles_to(timetable, [(0, 604_800)], :whole_minute) == [:out_of_range(1, 604_830)]
 }
 
 // The loop of b and c has no slack, and they can't both be on whole minutes.
@@ -237,16 +258,11 @@ const tight_loop = """
 
 test "a loop that can't be on whole minutes is refused, but only if it's pushed" {
   timetable = rejection.accept(tight_loop)
-  expect shifts_for(timetable, [(0, 1)], :whole_minute) fails :out_of_range([
-    Overrun { event: 1, shift: none },
-    Overrun { event: 2, shift: none },
-    Overrun { event: 3, shift: none },
-  ])
+  expect obstacles_to(timetable, [(0, 1)], :whole_minute)
+    == [:pushed_without_end(1), :pushed_without_end(2), :pushed_without_end(3)]
   expect shifts_for(timetable, [(0, -1)], :whole_minute) == [-1, 0, 0, 0]
-  expect shifts_for(timetable, [(0, 1), (3, 0)], :whole_minute) fails :out_of_range([
-    Overrun { event: 1, shift: none },
-    Overrun { event: 2, shift: none },
-  ])
-  expect shifts_for(timetable, [(1, 60)], :whole_minute) fails :conflict(1, 1)
+  expect obstacles_to(timetable, [(0, 1), (3, 0)], :whole_minute)
+    == [:pushed_without_end(1), :pushed_without_end(2)]
+  expect obstacles_to(timetable, [(1, 60)], :whole_minute) == [:conflict_with_itself(1)]
   expect shifts_for(timetable, [(1, 30)], :whole_minute) == [0, 30, 30, 0]
 }

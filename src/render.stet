@@ -5,7 +5,7 @@ import ./forecast { Forecast }
 import ./listings
 import ./loops { Loop }
 import ./margins { Margin }
-import ./moves { Move, Refusal, Shift }
+import ./moves { Move, Obstacle, Refusal, Shift }
 import ./parser
 import ./retiming { Proposal, Retiming }
 import ./times { Seconds, clock_text, length_text, max_seconds }
@@ -141,33 +141,31 @@ pub fn overshoot(timetable: Timetable, asked: [Move], shifts: [Shift]) -> Text? 
 }
 
 pub fn refusal(timetable: Timetable, refused: Refusal) -> List<Text> {
-  match refused {
-    :fixed(event) => ["{timetable.name(event)} is fixed, so it can't be moved"]
-    :conflict(moved, other) if moved == other => [
-      "the move of {timetable.name(moved)} conflicts with itself: "
-        + "a loop of gaps back to it has too little slack for whole minutes",
-    ]
+  refused.obstacles.map(obstacle => obstacle_text(timetable, obstacle))
+}
+
+fn obstacle_text(timetable: Timetable, obstacle: Obstacle) -> Text {
+  match obstacle {
+    :fixed(event) => "{timetable.name(event)} is fixed, so it can't be moved"
     :conflict(moved, other) => {
       rival = if timetable.events[other].is_fixed { "fixed time" } else { "move" }
-      [
-        "the move of {timetable.name(moved)} conflicts with the {rival} of {timetable.name(other)}: "
-          + "the gaps between them have too little slack",
-      ]
+      "the move of {timetable.name(moved)} conflicts with the {rival} of {timetable.name(other)}: "
+        + "the gaps between them have too little slack"
     }
-    :out_of_range(needed) => needed.map(overrun => {
-      name = timetable.name(overrun.event)
-      shift = overrun.shift
-        else return "{name} would be pushed without end: a loop of gaps has too little slack for whole minutes"
-
-      time = timetable.events[overrun.event].time + shift
+    :conflict_with_itself(moved) => "the move of {timetable.name(moved)} conflicts with itself: "
+      + "a loop of gaps back to it has too little slack for whole minutes"
+    :out_of_range(event, shift) => {
+      time = timetable.events[event].time + shift
       (excess, limit) = if time < 0 {
         (-time, "before 0:00")
       } else {
         (time - max_seconds, "after 168:00")
       }
 
-      "{name} would have to be {length_text(excess)} {limit}"
-    })
+      "{timetable.name(event)} would have to be {length_text(excess)} {limit}"
+    }
+    :pushed_without_end(event) => "{timetable.name(event)} would be pushed without end: "
+      + "a loop of gaps has too little slack for whole minutes"
   }
 }
 

@@ -186,7 +186,7 @@ fn try_moves(
     }
 
     shifts = moves.least_shifts(timetable, ties, [move], :any_second) catch refusal {
-      if refusal is :out_of_range(_) { out_of_range += 1 }
+      if refusal.is_for_range() { out_of_range += 1 }
       continue
     }
 
