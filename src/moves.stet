@@ -173,10 +173,29 @@ type WideShift = i32 where -endless <= it <= endless
 
 data Push { event: u32, shift: WideShift }
 
+// It's 1 for later, and -1 for earlier.
+inline fn Push.way(self) -> Int {
+  if @shift > 0 { 1 } else { -1 }
+}
+
+// How far it still goes, once this much slack has absorbed what it can.
+inline fn Push.left_after(self, slack: Size) -> Int {
+  distance = @way() * @shift
+  if distance == endless { endless } else { distance - slack }
+}
+
 // A chain of `depth` pushes from a named event. If it comes back to push its `landmark`, it would
 // go round for ever. As in Brent's method, that's the event it reached when its depth last doubled.
 data Trail { landmark: u32, depth: u32 }
 
+inline fn Trail.comes_round_at(self, event: u32) -> Bool { event == @landmark }
+
+inline fn Trail.extended_to(self, event: u32) -> Trail {
+  depth = @depth + 1
+  Trail { landmark: if depth.is_power_of_two() { event } else { @landmark }, depth }
+}
+
+// The moves, as far as they've spread through the timetable.
 data Spread {
   shifts: List<WideShift>,
   pushers: List<u32>,            // the event that last pushed each, or itself if it's named
@@ -218,52 +237,37 @@ inline fn Spread.pass_on(
     }
   }
 
-  way = if push.shift > 0 { 1 } else { -1 }
-  needed = if way * push.shift == endless { endless } else { way * push.shift - tie.slack }
-  so_far = way * @shifts[tie.other]
-  if needed <= so_far { return }
-
-  event = u32(tie.other)
-  if timetable.events[event].is_fixed or @pushers[event] == event or so_far < 0 {
-    fail @blame(timetable, push.event, event)
-  }
-
-  if landing is :any_second {
-    return @set(Push { event, shift: i32(way * needed) }, push.event)
-  }
-
-  Trail { landmark, depth } = @trails[push.event]
-  rounded = to_whole_minute(timetable.events[event].time, way, needed)
-
-  // An answer can only take the pusher further by whole minutes, and rounding passes those on.
-  prove every other: [Shift] {
-    if is_answer(timetable, asked, :whole_minute, other) {
-      excess = way * (other[push.event] - push.shift)
-      excess >= 0
-        and excess % 60 == 0
-        and way * other[event] >= needed + excess
-        and (timetable.events[event].time + other[event]) % 60 == 0
+  (event, way, needed) = (u32(tie.other), push.way(), push.left_after(tie.slack))
+  if needed <= way * @shifts[event] { return }
+  if not @can_push(timetable, event, way) { fail @blame(timetable, push.event, event) }
+  match landing {
+    :any_second => @set(Push { event, shift: i32(way * needed) }, push.event)
+    :whole_minute => {
+      rounded = to_whole_minute(timetable.events[event].time, way, needed)
+      proof rounding_is_forced(self, timetable, asked, push, tie, rounded)
+      @set_rounded(event, way, rounded, push.event)
     }
   }
+}
 
-  prove every other: [Shift] {
-    if is_answer(timetable, asked, :whole_minute, other) {
-      way * other[event] - rounded >= way * (other[push.event] - push.shift) and event != landmark
-    }
-  }
+// An event can't be pushed if it's fixed or named, or has already been pushed the other way.
+inline fn Spread.can_push(self, timetable: Timetable, event: u32, way: Int) -> Bool {
+  not timetable.events[event].is_fixed and @pushers[event] != event and way * @shifts[event] >= 0
+}
 
-  distance = if event == landmark { endless } else { min(rounded, endless) }
-  @set(Push { event, shift: i32(way * distance) }, push.event)
-  @trails[event] = Trail {
-    landmark: if (depth + 1).is_power_of_two() { event } else { landmark },
-    depth: depth + 1,
-  }
+// Shifts an event by a rounded distance, or without end if the pushes have come round a loop to it.
+inline fn Spread.set_rounded(edit self, event: u32, way: Int, rounded: Int, pusher: u32) {
+  trail = @trails[pusher]
+  distance = if trail.comes_round_at(event) { endless } else { min(rounded, endless) }
+  @set(Push { event, shift: i32(way * distance) }, pusher)
+  @trails[event] = trail.extended_to(event)
+  if distance == endless and @endless_loop.is_empty() { @endless_loop = @loop_behind(event) }
+}
 
-  // An endless shift gets through any slack, so the pushers will soon stop showing the loop. If
-  // they don't show it even now, this event stands for it.
-  if distance == endless and @endless_loop.is_empty() {
-    @endless_loop = if @source(event) is :endless_loop(events) { events } else { [event] }
-  }
+// The loop that has just made this event's shift endless. Such a shift gets through any slack, so
+// the pushers will soon stop showing the loop. If they don't even now, this event stands for it.
+fn Spread.loop_behind(self, event: u32) -> List<u32> {
+  if @source(event) is :endless_loop(events) { events } else { [event] }
 }
 
 // Why `pusher` can't push `blocked`. Pushes that have come round a loop would go round it for ever,

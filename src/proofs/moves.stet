@@ -92,6 +92,46 @@ spec fn Spread.follows_landmarks(self, timetable: Timetable, asked: [Move]) -> B
     }
 }
 
+// Every answer takes the pushed event at least as far as its rounded time, and none lets the pushes
+// come round to their landmark.
+proof fn rounding_is_forced(
+  spread: Spread,
+  timetable: Timetable,
+  asked: [Move],
+  push: Push,
+  tie: Tie,
+  rounded: Int,
+) {
+  spec event = tie.other
+  spec way = push.way()
+  spec needed = push.left_after(tie.slack)
+
+  require spread.is_sound(timetable, asked, :whole_minute, asked.size)
+  require push.shift != 0, push.event < spread.shifts.size, spread.shifts[push.event] == push.shift
+  require any at in 0..timetable.gaps.size { tie.is_gap(timetable, at, push.event, push.shift > 0) }
+  require event < spread.shifts.size, spread.pushers[event] != event
+  require 0 <= way * spread.shifts[event] < needed <= rounded < needed + 60
+  require (timetable.events[event].time + way * rounded) % 60 == 0
+
+  claim every other: [Shift] {
+    if is_answer(timetable, asked, :whole_minute, other) {
+      way * other[event] - rounded >= way * (other[push.event] - push.shift)
+        and event != spread.trails[push.event].landmark
+    }
+  }
+
+  // An answer can only take the pusher further by whole minutes, and rounding passes those on.
+  prove every other: [Shift] {
+    if is_answer(timetable, asked, :whole_minute, other) {
+      excess = way * (other[push.event] - push.shift)
+      excess >= 0
+        and excess % 60 == 0
+        and way * other[event] >= needed + excess
+        and (timetable.events[event].time + other[event]) % 60 == 0
+    }
+  }
+}
+
 spec fn Spread.is_waiting(self, event: Int) -> Bool {
   require 0 <= event < @shifts.size
 
