@@ -1,5 +1,6 @@
 import ./forecast { Incident }
-import ./model { Scale }
+import ./made_up { Scale }
+import ./model
 import ./timetable { Draft, Event, Gap }
 
 fn total_lateness(timetable: Timetable, held: [(Int, Int)], last_repeat: Int) -> Int {
@@ -46,7 +47,7 @@ test "each saving is what changing the timetable would save, and none is missed"
   others: List<(u8, u8)>,
   extra: u8,
 ) {
-  timetable = model.any_timetable(scale, seed)
+  timetable = made_up.any_timetable(scale, seed)
   var held: List<(Int, Int)> = [(Int(first.0) % scale.events, Int(first.1))]
   for (event, late) in others.first_items(3) { held.push((Int(event) % scale.events, Int(late))) }
   forecast = forecast_for(timetable, held, 5)

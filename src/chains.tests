@@ -1,7 +1,8 @@
-import ./model { Scale }
+import ./made_up { Scale }
+import ./model
 
 test "the longest chains equal those found gap by gap" (scale: Scale, seed: u64, ahead: u8) {
-  timetable = model.any_timetable(scale, seed)
+  timetable = made_up.any_timetable(scale, seed)
   repeats = Int(ahead) % 8
   longest = Longest(timetable, repeats)
   var band = Band(), entries = List.filled(scale.events, [u32(0); lanes])

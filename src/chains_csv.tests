@@ -1,4 +1,5 @@
-import ./model { Scale }
+import ./made_up { Scale }
+import ./model
 import ./rejection
 
 fn written(timetable: Timetable, repeats: Int) -> Text {
@@ -19,7 +20,7 @@ fn plain_csv(timetable: Timetable, repeats: Int) -> Text {
 }
 
 test "the CSV equals one that's written a cell at a time" (scale: Scale, seed: u64, ahead: u8) {
-  timetable = model.any_timetable(scale, seed)
+  timetable = made_up.any_timetable(scale, seed)
   expect written(timetable, Int(ahead) % 5) == plain_csv(timetable, Int(ahead) % 5)
 }
 

@@ -1,4 +1,5 @@
-import ./model { Scale }
+import ./made_up { Scale }
+import ./model
 import ./rejection
 
 test "each lane saves what working through the moved timetable would" (
@@ -7,7 +8,7 @@ test "each lane saves what working through the moved timetable would" (
   drawn: [(u8, u8); 3],
   by: u8,
 ) {
-  timetable = Timetable(model.any_movable_draft(scale, seed))
+  timetable = Timetable(made_up.any_movable_draft(scale, seed))
   draft = model.as_draft(timetable)
   held = drawn.map(((event, late)) => (Int(event) % scale.events, 2 * Int(late)))
   trials = List.filled_by(lanes, k => {

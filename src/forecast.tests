@@ -1,4 +1,5 @@
-import ./model { Scale }
+import ./made_up { Scale }
+import ./model
 import ./timetable { Draft, Event, Gap }
 
 fn predicted_times(timetable: Timetable, forecast: Forecast, last_repeat: Size) -> List<List<Int>> {
@@ -18,7 +19,7 @@ test "a forecast equals the event-by-event calculation" (
   others: List<(u8, u8)>,
   horizon: u8,
 ) {
-  timetable = model.any_timetable(scale, seed)
+  timetable = made_up.any_timetable(scale, seed)
   last_repeat = Int(horizon) % 12
   var held: List<(Int, Int)> = [(Int(first.0) % scale.events, Int(first.1))]
   for (event, late) in others.first_items(3) { held.push((Int(event) % scale.events, Int(late))) }

@@ -1,4 +1,4 @@
-import ./model { Scale }
+import ./made_up { Scale }
 import ./timetable { Draft, Event, Gap }
 
 // Whether the scores of some loop's gaps add up to more than 0, by Floyd and Warshall's method.
@@ -28,7 +28,7 @@ test "the tightest loop is a real one, and none requires more time for each repe
   scale: Scale,
   seed: u64,
 ) {
-  timetable = model.any_timetable(scale, seed)
+  timetable = made_up.any_timetable(scale, seed)
   found = tightest(timetable) else {
     expect not has_gaining_loop(timetable, _ => 1)
     return

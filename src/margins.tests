@@ -1,4 +1,5 @@
-import ./model { Scale }
+import ./made_up { Scale }
+import ./model
 import ./rejection
 
 // The departures that are ever late as a result, which may include a later repeat of the first. No
@@ -21,7 +22,7 @@ test "a departure absorbs what its margin says, and not a second more" (
   choice: u8,
   trial_late: u8,
 ) {
-  timetable = model.any_timetable(scale, seed)
+  timetable = made_up.any_timetable(scale, seed)
   all = margins(timetable, Int(trial_late))
   expect all.size == timetable.events.count(event => event.kind is :departure)
   if all.is_empty() { return }
@@ -75,7 +76,7 @@ fn plain_margin(
 }
 
 test "every margin equals the one in the whole table" (scale: Scale, seed: u64, trial_late: u16) {
-  timetable = model.any_timetable(scale, seed)
+  timetable = made_up.any_timetable(scale, seed)
   expect margins(timetable, Int(trial_late)) == plain_margins(timetable, Int(trial_late))
 }
 

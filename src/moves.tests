@@ -1,4 +1,5 @@
-import ./model { Scale }
+import ./made_up { Scale }
+import ./model
 import ./rejection
 import ./timetable { Draft }
 
@@ -26,7 +27,7 @@ test "moves are made or refused as the plain version says, and a refusal's reaso
   seed: u64,
   drawn: [(u8, i8); 4],
 ) {
-  timetable = Timetable(model.any_movable_draft(scale, seed))
+  timetable = Timetable(made_up.any_movable_draft(scale, seed))
   for unit in [1, 30] {
     var asked = List<(Int, Int)>()
     for (number, size) in drawn {
@@ -102,8 +103,8 @@ test "on whole minutes, times and refusals are those of the plain version" (
   has_odd_seconds: Bool,
   drawn: [(u8, i8); 3],
 ) {
-  draft = model.any_movable_draft(scale, seed)
-  timetable = Timetable(if has_odd_seconds { model.with_odd_seconds(draft) } else { draft })
+  draft = made_up.any_movable_draft(scale, seed)
+  timetable = Timetable(if has_odd_seconds { made_up.with_odd_seconds(draft) } else { draft })
   for unit in [1, 30] {
     var asked = List<(Int, Int)>()
     for (number, size) in drawn {
@@ -165,8 +166,8 @@ test "on whole minutes, the reason for a refusal is true of the timetable" (
   drawn: [(u8, i8); 3],
 ) {
   for scale in [Scale.small, :sparse, :busy] {
-    movable = model.with_odd_seconds(model.any_movable_draft(scale, seed))
-    for draft in [model.any_tight_draft(scale, seed), movable] {
+    movable = made_up.with_odd_seconds(made_up.any_movable_draft(scale, seed))
+    for draft in [made_up.any_tight_draft(scale, seed), movable] {
       timetable = Timetable(draft)
       for first in 0..scale.events {
         var asked = List<(Int, Int)>()

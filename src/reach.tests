@@ -1,4 +1,5 @@
-import ./model { Scale }
+import ./made_up { Scale }
+import ./model
 
 // With few passes, some bands or all of them are left to searches.
 test "the counts equal those in the whole closure, however they're found" (
@@ -6,7 +7,7 @@ test "the counts equal those in the whole closure, however they're found" (
   seed: u64,
   late: u8,
 ) {
-  timetable = model.any_timetable(scale, seed)
+  timetable = made_up.any_timetable(scale, seed)
   size = timetable.events.size
   gaps = timetable.gaps.map(gap => (Int(gap.from), Int(gap.to), -timetable.slack(gap)))
   whole = model.closure(size, gaps)

@@ -1,4 +1,5 @@
-import ./model { Scale }
+import ./made_up { Scale }
+import ./model
 import ./rejection
 import ./timetable { Draft }
 
@@ -55,7 +56,7 @@ test "each saving is what making the move would save, in order, and none is miss
   length: u8,
   is_separate: Bool,
 ) {
-  draft = model.any_movable_draft(scale, seed)
+  draft = made_up.any_movable_draft(scale, seed)
   timetable = Timetable(draft)
   held = drawn.map(((event, late)) => (Int(event) % scale.events, 2 * Int(late)))
   plain_days: List<List<(Int, Int)>> = if is_separate { held.map(one => [one]) } else { [held] }

@@ -1,7 +1,8 @@
 // `trams delay`
 import server/scenarios { run_command }
 import ../main { printed, refused, with_tool }
-import ../model { Scale }
+import ../made_up { Scale }
+import ../model
 import ../times { Seconds }
 import ../timetable { Draft }
 import ./samples { driver_change, shuttle }
@@ -14,7 +15,9 @@ fn plain_forecast(draft: Draft, held: [(Int, Int)], last_repeat: Int) -> List<Te
     for at, event in draft.events {
       scheduled = event.time + repeat * draft.period
       if actual[at] == scheduled { continue }
-      lines.push("{model.clock(scheduled)} {model.clock(actual[at])} {event.name.of(draft.text)}")
+      lines.push(
+        "{made_up.clock(scheduled)} {made_up.clock(actual[at])} {event.name.of(draft.text)}"
+      )
     }
   }
 
@@ -80,13 +83,13 @@ test "the printed forecast is that of the file as it was written" (
   seed: u64,
   incidents: [(u8, Seconds); 3],
 ) with scenarios {
-  draft = model.any_draft(scale, seed)
+  draft = made_up.any_draft(scale, seed)
   held = incidents.map(((event, late)) => (Int(event) % scale.events, Int(late)))
   typed = held.map(((event, late)) => "e{event}={late}s").join(" ")
   with_tool(() => {
     done = run_command(
       "delay - {typed} --for {4 * draft.period - 1}s",
-      input: model.file_text(draft, seed),
+      input: made_up.file_text(draft, seed),
     )
     expect done.exit_code == 0
     listed = done.stdout.cut_text("\n\n").0.lines()[1..].map(line => {

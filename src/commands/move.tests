@@ -1,7 +1,8 @@
 // `trams move`. See also move_whole_minutes.tests and move_warning.tests.
 import server/scenarios { CommandResult, run_command }
 import ../main { refused, with_tool }
-import ../model { Scale }
+import ../made_up { Scale }
+import ../model
 import ./samples { driver_change, meets_a_train, two_trams }
 
 fn odd_file(first: Str, second: Str) -> Text {
@@ -50,14 +51,14 @@ test "the printed timetable is the file as it was written, with the plain versio
   seed: u64,
   drawn: [(u8, i8); 2],
 ) with scenarios {
-  draft = model.any_movable_draft(scale, seed)
+  draft = made_up.any_movable_draft(scale, seed)
   var asked = drawn.map(((event, shift)) => (Int(event) % scale.events, Int(shift)))
   asked.dedup_by(move => move.0)
   typed = asked.map(((event, shift)) => "e{event}=+{shift}s".replace("+-", "-")).join(" ")
   with_tool(() => {
-    done = run_command("move - {typed}", input: model.file_text(draft, seed))
+    done = run_command("move - {typed}", input: made_up.file_text(draft, seed))
     if model.shifts_after(draft, asked) is some(shifts) {
-      expect done == CommandResult { stdout: model.file_text(model.shifted(draft, shifts), seed) }
+      expect done == CommandResult { stdout: made_up.file_text(model.shifted(draft, shifts), seed) }
     } else {
       expect done.exit_code == 1 and done.stdout == ""
     }

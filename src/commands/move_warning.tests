@@ -1,14 +1,14 @@
 // The warning that `trams move` gives when times move much further than was asked.
 import server/scenarios { CommandResult, run_command }
 import ../main { with_tool }
-import ../model { Scale }
+import ../made_up { Scale }
 import ../times
 
 // Stops from s0 at 9:00, each `apart` seconds after the one before, and with no slack.
 fn stops(count: Int, apart: Int) -> Text {
   var text = "repeat 1h\n"
   for stop in 0..count {
-    text.add("depart s{stop} {model.clock(9 * 3600 + stop * apart)}\n")
+    text.add("depart s{stop} {made_up.clock(9 * 3600 + stop * apart)}\n")
     if stop > 0 { text.add("gap s{stop - 1} s{stop} {apart}s\n") }
   }
 
@@ -98,7 +98,7 @@ test "move warns just when the printed timetable has moved a minute more than wa
   seed: u64,
   drawn: [(u8, i8); 3],
 ) with scenarios {
-  input = model.file_text(model.any_tight_draft(:sparse, seed), seed)
+  input = made_up.file_text(made_up.any_tight_draft(:sparse, seed), seed)
   with_tool(() => {
     var named = List<Text>(), typed = ""
     for (event, shift) in drawn {

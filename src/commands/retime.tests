@@ -1,7 +1,7 @@
 // `trams retime`
 import server/scenarios { run_command }
 import ../main { printed, refused, with_tool }
-import ../model { Scale }
+import ../made_up { Scale }
 import ../times
 import ./samples { malvern, meets_a_train }
 
@@ -66,7 +66,7 @@ test "making a listed move and running delay again saves what retime said" (
   seed: u64,
   drawn: [(u8, u8); 2],
 ) with scenarios {
-  input = model.file_text(model.any_movable_draft(:sparse, seed), seed)
+  input = made_up.file_text(made_up.any_movable_draft(:sparse, seed), seed)
   incidents = drawn.map(((event, late)) => "e{Int(event) % Scale.sparse.events}={late}s").join(" ")
   asked = "- {incidents} --for 20m"
   with_tool(() => {
@@ -100,7 +100,7 @@ test "retime says that trams are still late just when delay would, on any of its
   minutes: u8,
   by: u8,
 ) with scenarios {
-  input = model.file_text(model.any_movable_draft(scale, seed), seed)
+  input = made_up.file_text(made_up.any_movable_draft(scale, seed), seed)
   incidents = drawn.map(((event, late)) => "e{Int(event) % scale.events}={late}s")
   horizon = "--for {minutes % 30}m"
   with_tool(() => {
@@ -156,7 +156,7 @@ test "retime counts the moves that would go out of range, whether or not they'd 
 
 test "retime counts just the moves that move refuses for a time out of range" (seed: u64, by: u8)
     with scenarios {
-  input = model.file_text(model.any_movable_draft(:sparse, seed), seed)
+  input = made_up.file_text(made_up.any_movable_draft(:sparse, seed), seed)
   with_tool(() => {
     var count = 0
     for event in 0..Scale.sparse.events {
