@@ -3,17 +3,6 @@ import ./made_up { Scale }
 import ./model
 import ./timetable { Draft, Event, Gap }
 
-fn total_lateness(timetable: Timetable, held: [(Int, Int)], last_repeat: Int) -> Int {
-  var total = 0
-  for row in model.lateness(timetable, held, last_repeat) {
-    for at, event in timetable.events {
-      if event.kind is :departure { total += row[at] }
-    }
-  }
-
-  total
-}
-
 // Makes each change to the timetable itself, and works out the whole afternoon again.
 fn plain_savings(
   timetable: Timetable,
@@ -21,15 +10,16 @@ fn plain_savings(
   last_repeat: Int,
   extra: Int,
 ) -> List<Saving> {
-  before = total_lateness(timetable, held, last_repeat)
+  draft = model.as_draft(timetable)
+  before = model.total_lateness(draft, held, last_repeat)
   var found = List<Saving>()
   for at, gap in timetable.gaps {
     var gaps = copy timetable.gaps
     gaps[at].minimum = i32(max(gap.minimum - extra, 0))
     shortened_by = gap.minimum - gaps[at].minimum
-    eased = Timetable(Draft { period: timetable.period, events: timetable.events, gaps })
+    eased = Timetable(Draft { ..draft, gaps })
     expect eased.events == timetable.events
-    saves = before - total_lateness(eased, held, last_repeat)
+    saves = before - model.total_lateness(model.as_draft(eased), held, last_repeat)
     if saves != 0 { found.push(Saving { gap: at, shortened_by, saves }) }
   }
 
@@ -37,7 +27,7 @@ fn plain_savings(
 }
 
 fn forecast_for(timetable: Timetable, held: [(Int, Int)], last_repeat: Int) -> Forecast {
-  Forecast(timetable, held.map(((event, late)) => Incident { event, late }), last_repeat)
+  Forecast(timetable, made_up.incidents(held), last_repeat)
 }
 
 test "each saving is what changing the timetable would save, and none is missed" (
@@ -48,8 +38,7 @@ test "each saving is what changing the timetable would save, and none is missed"
   extra: u8,
 ) {
   timetable = made_up.any_timetable(scale, seed)
-  var held: List<(Int, Int)> = [(Int(first.0) % scale.events, Int(first.1))]
-  for (event, late) in others.first_items(3) { held.push((Int(event) % scale.events, Int(late))) }
+  held = made_up.held_up(scale, first, others)
   forecast = forecast_for(timetable, held, 5)
   all = plain_savings(timetable, held, 5, Int(extra))
   for count in [1, 3, 10, Int(scale.gaps)] {

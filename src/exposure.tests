@@ -21,7 +21,7 @@ test "each lane saves what working through the moved timetable would" (
     for event, shift in trial { shifts[event][k] = i32(shift) }
   }
 
-  all = exposures(timetable, held.map(((event, late)) => Incident { event, late }), 4, Int(by))
+  all = exposures(timetable, made_up.incidents(held), 4, Int(by))
   before = model.total_lateness(draft, held, 4)
   expect all.sum(exposure => exposure.total) == before
   for k, saves in savings(all, shifts) {

@@ -21,9 +21,8 @@ test "a forecast equals the event-by-event calculation" (
 ) {
   timetable = made_up.any_timetable(scale, seed)
   last_repeat = Int(horizon) % 12
-  var held: List<(Int, Int)> = [(Int(first.0) % scale.events, Int(first.1))]
-  for (event, late) in others.first_items(3) { held.push((Int(event) % scale.events, Int(late))) }
-  forecast = Forecast(timetable, held.map(((event, late)) => Incident { event, late }), last_repeat)
+  held = made_up.held_up(scale, first, others)
+  forecast = Forecast(timetable, made_up.incidents(held), last_repeat)
   actual = model.event_by_event(model.as_draft(timetable), held, last_repeat)
   expect predicted_times(timetable, forecast, last_repeat) == actual
 

@@ -1,6 +1,7 @@
-// Made-up timetables, for the tests that compare the program with the plain calculations in
-// model.tests.
+// Made-up timetables, moves and incidents, for the tests that compare the program with the plain
+// calculations in model.tests.
 import random
+import ./forecast { Incident }
 import ./timetable { Draft, Event, Gap, Kind, Span, Timetable }
 
 pub table Scale | events: Size | gaps: Size {
@@ -100,6 +101,35 @@ pub fn any_tight_draft(scale: Scale, seed: u64) -> Draft {
   })
 
   Draft { period, events, gaps, text }
+}
+
+// Moves on distinct events, each as its event and its shift, which is a multiple of `unit`. Of
+// those that are drawn for the same event, the first is kept.
+pub fn moves(scale: Scale, drawn: [(u8, i8)], unit: Int = 1) -> List<(Int, Int)> {
+  var asked = List<(Int, Int)>()
+  for (number, size) in drawn {
+    event = Int(number) % scale.events
+    if not asked.any(move => move.0 == event) { asked.push((event, Int(size) / unit * unit)) }
+  }
+
+  asked
+}
+
+// The moves as a scheduler would type them.
+pub fn moves_text(asked: [(Int, Int)]) -> Text {
+  asked.map(((event, shift)) => "e{event}=+{shift}s".replace("+-", "-")).join(" ")
+}
+
+// One event that may be very late and up to three more, each with how late it is.
+pub fn held_up(scale: Scale, first: (u8, u16), others: [(u8, u8)]) -> List<(Int, Int)> {
+  var held: List<(Int, Int)> = [(Int(first.0) % scale.events, Int(first.1))]
+  for (event, late) in others.first_items(3) { held.push((Int(event) % scale.events, Int(late))) }
+  held
+}
+
+// The model takes each incident as a pair, and the program as an Incident.
+pub fn incidents(held: [(Int, Int)]) -> List<Incident> {
+  held.map(((event, late)) => Incident { event, late })
 }
 
 pub fn clock(seconds: Int) -> Text {

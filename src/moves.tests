@@ -29,13 +29,8 @@ test "moves are made or refused as the plain version says, and a refusal's reaso
 ) {
   timetable = Timetable(made_up.any_movable_draft(scale, seed))
   for unit in [1, 30] {
-    var asked = List<(Int, Int)>()
-    for (number, size) in drawn {
-      event = Int(number) % scale.events
-      if asked.any(move => move.0 == event) { continue }
-      asked.push((event, Int(size) / unit * unit))
-      check_moves(timetable, asked)
-    }
+    asked = made_up.moves(scale, drawn, unit)
+    for count in 1..=asked.size { check_moves(timetable, asked[..count]) }
   }
 }
 
@@ -106,13 +101,8 @@ test "on whole minutes, times and refusals are those of the plain version" (
   draft = made_up.any_movable_draft(scale, seed)
   timetable = Timetable(if has_odd_seconds { made_up.with_odd_seconds(draft) } else { draft })
   for unit in [1, 30] {
-    var asked = List<(Int, Int)>()
-    for (number, size) in drawn {
-      event = Int(number) % scale.events
-      if asked.any(move => move.0 == event) { continue }
-      asked.push((event, Int(size) / unit * unit))
-      check_whole_minutes(timetable, asked)
-    }
+    asked = made_up.moves(scale, drawn, unit)
+    for count in 1..=asked.size { check_whole_minutes(timetable, asked[..count]) }
   }
 }
 
@@ -170,13 +160,10 @@ test "on whole minutes, the reason for a refusal is true of the timetable" (
     for draft in [made_up.any_tight_draft(scale, seed), movable] {
       timetable = Timetable(draft)
       for first in 0..scale.events {
-        var asked = List<(Int, Int)>()
-        for (step, shift) in drawn {
-          event = if asked.is_empty() { first } else { Int(step) % scale.events }
-          if asked.any(move => move.0 == event) { continue }
-          asked.push((event, Int(shift)))
-          _ = shifts_for(timetable, asked, :whole_minute) catch refusal {
-            check_reason(model.as_draft(timetable), asked, refusal)
+        asked = made_up.moves(scale, [(u8(first), drawn[0].1), drawn[1], drawn[2]])
+        for count in 1..=asked.size {
+          _ = shifts_for(timetable, asked[..count], :whole_minute) catch refusal {
+            check_reason(model.as_draft(timetable), asked[..count], refusal)
           }
         }
       }

@@ -52,9 +52,8 @@ test "the printed timetable is the file as it was written, with the plain versio
   drawn: [(u8, i8); 2],
 ) with scenarios {
   draft = made_up.any_movable_draft(scale, seed)
-  var asked = drawn.map(((event, shift)) => (Int(event) % scale.events, Int(shift)))
-  asked.dedup_by(move => move.0)
-  typed = asked.map(((event, shift)) => "e{event}=+{shift}s".replace("+-", "-")).join(" ")
+  asked = made_up.moves(scale, drawn)
+  typed = made_up.moves_text(asked)
   with_tool(() => {
     done = run_command("move - {typed}", input: made_up.file_text(draft, seed))
     if model.shifts_after(draft, asked) is some(shifts) {

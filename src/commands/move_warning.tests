@@ -1,7 +1,7 @@
 // The warning that `trams move` gives when times move much further than was asked.
 import server/scenarios { CommandResult, run_command }
 import ../main { with_tool }
-import ../made_up { Scale }
+import ../made_up
 import ../times
 
 // Stops from s0 at 9:00, each `apart` seconds after the one before, and with no slack.
@@ -99,15 +99,12 @@ test "move warns just when the printed timetable has moved a minute more than wa
   drawn: [(u8, i8); 3],
 ) with scenarios {
   input = made_up.file_text(made_up.any_tight_draft(:sparse, seed), seed)
+  asked = made_up.moves(:sparse, drawn)
   with_tool(() => {
-    var named = List<Text>(), typed = ""
-    for (event, shift) in drawn {
-      name = "e{Int(event) % Scale.sparse.events}"
-      if named.has(name) { continue }
-      named.push(name)
-      typed.add(" {name}=+{shift}s".replace("+-", "-"))
-      for option in ["", " --whole-minutes"] {
-        done = run_command("move -{typed}{option}", input: input)
+    for count in 1..=asked.size {
+      named: List<Text> = asked[..count].map(move => "e{move.0}")
+      for option in ["", "--whole-minutes"] {
+        done = run_command("move - {made_up.moves_text(asked[..count])} {option}", input: input)
         if done.exit_code == 0 {
           expect done.stderr == plain_warning(input, done.stdout, named)
         }
