@@ -159,14 +159,20 @@ pub fn held_events(draft: Draft, asked: [(Int, Int)]) -> List<Bool> {
   is_held
 }
 
-// Whether the moves would push this event for ever, if gaps to held events didn't stop them.
-pub fn is_pushed_without_end(draft: Draft, asked: [(Int, Int)], event: Int) -> Bool {
+// The events that the moves would push for ever, if gaps to held events didn't stop them.
+pub fn pushed_without_end(draft: Draft, asked: [(Int, Int)]) -> List<Int> {
   is_held = held_events(draft, asked)
-  [1, -1].any(way => {
+  var events = List<Int>()
+  for way in [1, -1] {
     gaps = draft.gaps.filter(gap => not is_held[if way > 0 { gap.to } else { gap.from }])
-    shifts = whole_minute_shifts(Draft { ..draft, gaps }, asked.filter(move => way * move.1 > 0))
-    shifts is some(all) and all[event] == way * for_ever
-  })
+    that_way = asked.filter(move => way * move.1 > 0)
+    shifts = whole_minute_shifts(Draft { ..draft, gaps }, that_way) else continue
+    for event, shift in shifts {
+      if shift == way * for_ever { events.push(event) }
+    }
+  }
+
+  events
 }
 
 // Whether some chain of gaps can't fit between two events at these times, if each event on the way

@@ -22,6 +22,115 @@ fn obstacles_to(
   []
 }
 
+// Some moves, for the plain calculations to judge.
+data Request { draft: Draft, asked: List<(Int, Int)>, landing: Landing }
+
+fn check_answer(timetable: Timetable, asked: [(Int, Int)], landing: Landing) {
+  request = Request { draft: model.as_draft(timetable), asked, landing }
+  shifts = shifts_for(timetable, asked, landing) catch refusal {
+    request.check_refusal(refusal.obstacles)
+    return
+  }
+
+  expect request.plain_shifts() == shifts and request.overruns(shifts).is_empty()
+}
+
+// Checks that the moves have to be refused, and that the reason is true.
+fn Request.check_refusal(self, obstacles: [Obstacle]) {
+  expected = @plain_shifts()
+  without_end = obstacles.filter_map(obstacle => {
+    if obstacle is :pushed_without_end(event) { Int(event) } else { none }
+  })
+
+  expect not obstacles.is_empty()
+  expect (obstacles is [:fixed(_)]) == @asked.any(move => @moves_fixed(move.0))
+  if expected is some(shifts) {
+    expect @landing is :whole_minute and obstacles == @overruns(shifts)
+  }
+
+  if not without_end.is_empty() { @check_loop(without_end, is_stopped: expected is none) }
+  for obstacle in obstacles {
+    expect match obstacle {
+      :fixed(event) => obstacles.size == 1 and @moves_fixed(event)
+      :conflict(moved, other) => obstacles.size == 1 and moved != other and @conflicts(moved, other)
+      :conflict_with_itself(moved) =>
+        obstacles.size == 1 and @landing is :whole_minute and @conflicts(moved, moved)
+      :out_of_range(event, shift) =>
+        not @is_in_range(event, shift) and (@landing is :any_second or expected is not none)
+      :pushed_without_end(_) => @landing is :whole_minute
+    }
+  }
+}
+
+// Checks that these events are pushed without end, and that some are on a loop that's too tight.
+// They all have to be if a named or fixed time stops the pushes.
+fn Request.check_loop(self, events: [Int], is_stopped: Bool) {
+  without_end = model.pushed_without_end(@draft, @asked)
+  expect events.all(event => without_end.has(event))
+  if not @can_try_every_chain() { return }
+
+  // A loop is tried at a time so late that each of its events has to be rounded.
+  is_held = model.held_events(@draft, @asked)
+  on_loops = events.filter(event => {
+    model.is_too_tight(@draft, (event, 200 * 3600), (event, 200 * 3600), is_held)
+  })
+
+  expect not on_loops.is_empty()
+  if is_stopped { expect on_loops == events }
+}
+
+fn Request.conflicts(self, moved: Int, other: Int) -> Bool {
+  is_held = model.held_events(@draft, @asked)
+  if @shift_of(moved) == 0 or not is_held[other] { return false }
+  if @landing is :any_second {
+    // Those two can't both be kept even if nothing else is named or fixed.
+    var alone = copy @draft
+    for at, edit event in alone.events { event.is_fixed = event.is_fixed and at == other }
+    pair = @asked.filter(move => move.0 == moved or move.0 == other)
+    return model.shifts_after(alone, pair) is none
+  }
+
+  if not @can_try_every_chain() { return @plain_shifts() is none }
+  ends = [moved, other].map(event => (event, @draft.events[event].time + @shift_of(event)))
+  (first, last) = if @shift_of(moved) > 0 { (ends[0], ends[1]) } else { (ends[1], ends[0]) }
+  model.is_too_tight(@draft, first, last, is_held)
+}
+
+// A large timetable has far too many chains.
+fn Request.can_try_every_chain(self) -> Bool { @draft.events.size < Scale.large.events }
+
+// On whole minutes, these may be out of range.
+fn Request.plain_shifts(self) -> List<Int>? {
+  if @landing is :any_second { return model.shifts_after(@draft, @asked) }
+  if @asked.any(move => @moves_fixed(move.0)) { return none }
+  model.whole_minute_shifts(@draft, @asked)
+}
+
+fn Request.overruns(self, shifts: [Int]) -> List<Obstacle> {
+  var found = List<Obstacle>()
+  for event, shift in shifts {
+    if shift.abs() == model.for_ever {
+      found.push(:pushed_without_end(event))
+    } else if not @is_in_range(event, shift) {
+      found.push(:out_of_range(event, shift))
+    }
+  }
+
+  found
+}
+
+fn Request.shift_of(self, event: Int) -> Int {
+  @asked.sum(move => if move.0 == event { move.1 } else { 0 })
+}
+
+fn Request.moves_fixed(self, event: Int) -> Bool {
+  @draft.events[event].is_fixed and @shift_of(event) != 0
+}
+
+fn Request.is_in_range(self, event: Int, shift: Int) -> Bool {
+  0 <= @draft.events[event].time + shift <= 168 * 3600
+}
+
 test "moves are made or refused as the plain version says, and a refusal's reason is true" (
   scale: Scale,
   seed: u64,
@@ -30,35 +139,38 @@ test "moves are made or refused as the plain version says, and a refusal's reaso
   timetable = Timetable(made_up.any_movable_draft(scale, seed))
   for unit in [1, 30] {
     asked = made_up.moves(scale, drawn, unit)
-    for count in 1..=asked.size { check_moves(timetable, asked[..count]) }
+    for count in 1..=asked.size { check_answer(timetable, asked[..count], :any_second) }
   }
 }
 
-fn check_moves(timetable: Timetable, asked: [(Int, Int)]) {
-  draft = model.as_draft(timetable)
-  shifts = shifts_for(timetable, asked) catch refusal {
-    expect model.shifts_after(draft, asked) is none
-    match refusal.obstacles {
-      [:fixed(event)] => {
-        expect draft.events[event].is_fixed and asked.any(move => move.0 == event and move.1 != 0)
-      }
-      [:conflict(moved, other)] => {
-        // Those two can't both be kept even if nothing else is named or fixed.
-        var alone = copy draft
-        for at, edit event in alone.events { event.is_fixed = event.is_fixed and at == other }
-        pair = asked.filter(move => move.0 == moved or move.0 == other)
-        expect moved != other and model.shifts_after(alone, pair) is none
-      }
-      else => for obstacle in refusal.obstacles {
-        expect obstacle is :out_of_range(event, shift)
-          and not (0 <= draft.events[event].time + shift <= 168 * 3600)
+test "on whole minutes, times and refusals are those of the plain version" (
+  scale: Scale,
+  seed: u64,
+  has_odd_seconds: Bool,
+  drawn: [(u8, i8); 3],
+) {
+  draft = made_up.any_movable_draft(scale, seed)
+  timetable = Timetable(if has_odd_seconds { made_up.with_odd_seconds(draft) } else { draft })
+  for unit in [1, 30] {
+    asked = made_up.moves(scale, drawn, unit)
+    for count in 1..=asked.size { check_answer(timetable, asked[..count], :whole_minute) }
+  }
+}
+
+test "on whole minutes, the reason for a refusal is true of the timetable" (
+  seed: u64,
+  drawn: [(u8, i8); 3],
+) {
+  for scale in [Scale.small, :sparse, :busy] {
+    movable = made_up.with_odd_seconds(made_up.any_movable_draft(scale, seed))
+    for draft in [made_up.any_tight_draft(scale, seed), movable] {
+      timetable = Timetable(draft)
+      for first in 0..scale.events {
+        asked = made_up.moves(scale, [(u8(first), drawn[0].1), drawn[1], drawn[2]])
+        for count in 1..=asked.size { check_answer(timetable, asked[..count], :whole_minute) }
       }
     }
-
-    return
   }
-
-  expect model.shifts_after(draft, asked) == shifts
 }
 
 // Each gap has a minute of slack.
@@ -90,126 +202,6 @@ test "a time may reach 0:00 or 168:00, but not pass it" {
   expect obstacles_to(timetable, [(2, -181)]) == [:out_of_range(0, -61)]
   expect shifts_for(timetable, [(1, 604_200)]) == [0, 604_200, 604_140]
   expect obstacles_to(timetable, [(1, 604_201)]) == [:out_of_range(2, 604_141)]
-}
-
-test "on whole minutes, times and refusals are those of the plain version" (
-  scale: Scale,
-  seed: u64,
-  has_odd_seconds: Bool,
-  drawn: [(u8, i8); 3],
-) {
-  draft = made_up.any_movable_draft(scale, seed)
-  timetable = Timetable(if has_odd_seconds { made_up.with_odd_seconds(draft) } else { draft })
-  for unit in [1, 30] {
-    asked = made_up.moves(scale, drawn, unit)
-    for count in 1..=asked.size { check_whole_minutes(timetable, asked[..count]) }
-  }
-}
-
-fn check_whole_minutes(timetable: Timetable, asked: [(Int, Int)]) {
-  draft = model.as_draft(timetable)
-  if asked.any(move => move.1 != 0 and draft.events[move.0].is_fixed) {
-    expect obstacles_to(timetable, asked, :whole_minute) is [:fixed(_)]
-    return
-  }
-
-  expected = model.whole_minute_shifts(draft, asked) else {
-    // The pushes reach a named or fixed time, perhaps by way of a loop that never settles.
-    _ = shifts_for(timetable, asked, :whole_minute) catch refusal {
-      expect match refusal.obstacles {
-        [] => false
-        [:conflict(_, _)] | [:conflict_with_itself(_)] => true
-        else => refusal.obstacles.all(obstacle => {
-          obstacle is :pushed_without_end(event)
-            and model.is_pushed_without_end(draft, asked, event)
-        })
-      }
-
-      return
-    }
-
-    panic("the moves should have been refused")
-  }
-
-  var outside = List<Obstacle>()
-  for event, shift in expected {
-    if 0 <= draft.events[event].time + shift <= 168 * 3600 { continue }
-    outside.push(
-      if shift.abs() == model.for_ever {
-        :pushed_without_end(event)
-      } else {
-        :out_of_range(event, shift)
-      }
-    )
-  }
-
-  shifts = shifts_for(timetable, asked, :whole_minute) catch refusal {
-    expect refusal.obstacles == outside and not outside.is_empty()
-    return
-  }
-
-  expect shifts == expected and outside.is_empty()
-}
-
-test "on whole minutes, the reason for a refusal is true of the timetable" (
-  seed: u64,
-  drawn: [(u8, i8); 3],
-) {
-  for scale in [Scale.small, :sparse, :busy] {
-    movable = made_up.with_odd_seconds(made_up.any_movable_draft(scale, seed))
-    for draft in [made_up.any_tight_draft(scale, seed), movable] {
-      timetable = Timetable(draft)
-      for first in 0..scale.events {
-        asked = made_up.moves(scale, [(u8(first), drawn[0].1), drawn[1], drawn[2]])
-        for count in 1..=asked.size {
-          _ = shifts_for(timetable, asked[..count], :whole_minute) catch refusal {
-            check_reason(model.as_draft(timetable), asked[..count], refusal)
-          }
-        }
-      }
-    }
-  }
-}
-
-fn check_reason(draft: Draft, asked: [(Int, Int)], refusal: Refusal) {
-  is_held = model.held_events(draft, asked)
-  var times = draft.events.map(event => Int(event.time))
-  for (event, shift) in asked { times[event] += shift }
-  match refusal.obstacles {
-    [:fixed(event)] => {
-      expect draft.events[event].is_fixed and times[event] != draft.events[event].time
-    }
-    [:conflict(moved, other)] => {
-      expect moved != other and is_held[other] and times[moved] != draft.events[moved].time
-      is_later = times[moved] > draft.events[moved].time
-      (first, last) = if is_later { (moved, other) } else { (other, moved) }
-      expect model.is_too_tight(draft, (first, times[first]), (last, times[last]), is_held)
-    }
-    [:conflict_with_itself(moved)] => {
-      expect times[moved] != draft.events[moved].time
-      expect model.is_too_tight(draft, (moved, times[moved]), (moved, times[moved]), is_held)
-    }
-    else => {
-      var without_end = List<Int>()
-      for obstacle in refusal.obstacles {
-        if obstacle is :pushed_without_end(event) {
-          expect model.is_pushed_without_end(draft, asked, event)
-          without_end.push(event)
-        } else {
-          expect obstacle is :out_of_range(event, shift)
-            and not (0 <= draft.events[event].time + shift <= 168 * 3600)
-        }
-      }
-
-      // A loop is tried at a time so late that each of its events has to be rounded.
-      on_loops = without_end.filter(event => {
-        model.is_too_tight(draft, (event, 200 * 3600), (event, 200 * 3600), is_held)
-      })
-
-      expect on_loops.is_empty() == without_end.is_empty()
-      if model.whole_minute_shifts(draft, asked) is none { expect on_loops == without_end }
-    }
-  }
 }
 
 test "an event pushes others from its rounded time, which a fixed or named time may not allow" {
