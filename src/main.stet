@@ -9,6 +9,7 @@ import ./forecast { Forecast, Incident }
 import ./loops
 import ./margins
 import ./moves { Landing, Move, Shift, Ties }
+import ./overshoot
 import ./rejection { Rejection }
 import ./render
 import ./retiming { Retiming }
@@ -217,8 +218,8 @@ fn make_moves(timetable: Timetable, typed: [TypedMove], options: MoveOptions) {
   }
 
   with_output(() => print(render.moved_file(timetable, shifts)))
-  if render.overshoot(timetable, asked, shifts) is some(warning) {
-    io.print_error("trams: warning: {warning}")
+  if overshoot.find(timetable, asked, shifts) is some(found) {
+    io.print_error("trams: warning: {render.overshoot_warning(timetable, found)}")
   }
 }
 

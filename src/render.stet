@@ -5,7 +5,8 @@ import ./forecast { Forecast }
 import ./listings
 import ./loops { Loop }
 import ./margins { Margin }
-import ./moves { Move, Obstacle, Refusal, Shift }
+import ./moves { Obstacle, Refusal, Shift }
+import ./overshoot { Overshoot }
 import ./parser
 import ./retiming { Proposal, Retiming }
 import ./times { Seconds, clock_text, length_text, max_seconds }
@@ -114,7 +115,7 @@ pub fn tightest_loop(timetable: Timetable, found: Loop?) -> Text {
 // The timetable's file, with only the times that have moved written afresh.
 pub fn moved_file(timetable: Timetable, shifts: [Shift]) -> Text {
   var moved = List.filled_by(shifts.size, event => event).filter(event => shifts[event] != 0)
-  moved.sort_by_int(event => timetable.events[event].name.start)
+  moved.sort_by_int(event => timetable.place_in_file(event))
 
   var file = "", copied: Size = 0
   for event in moved {
@@ -127,17 +128,9 @@ pub fn moved_file(timetable: Timetable, shifts: [Shift]) -> Text {
   file + timetable.text[copied..]
 }
 
-// Rounding adds up along tight gaps, so it can take a time much further than any move asked for.
-pub fn overshoot(timetable: Timetable, asked: [Move], shifts: [Shift]) -> Text? {
-  longest_move = try asked.map(move => move.shift.abs()).max()
-  furthest = try List
-    .filled_by(shifts.size, event => event)
-    .filter(event => shifts[event].abs() >= longest_move + 60)
-    .min_by(event => (-Int(shifts[event].abs()), timetable.events[event].name.start))
-
-  unnamed = shifts.count(shift => shift != 0) - asked.count(move => move.shift != 0)
-  "{unnamed.with_noun("time", "times")} that you didn't name moved, "
-    + "{timetable.name(furthest)} the furthest, by {length_text(shifts[furthest].abs())}"
+pub fn overshoot_warning(timetable: Timetable, found: Overshoot) -> Text {
+  "{found.unnamed_moved.with_noun("time", "times")} that you didn't name moved, "
+    + "{timetable.name(found.furthest)} the furthest, by {length_text(found.distance)}"
 }
 
 pub fn refusal(timetable: Timetable, refused: Refusal) -> List<Text> {

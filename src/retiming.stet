@@ -151,8 +151,7 @@ fn all_moves(timetable: Timetable, length: Seconds) -> List<Move> {
 }
 
 fn Proposal.rank(self, timetable: Timetable) -> (Int, Int, Int, Int) {
-  place_in_file = timetable.events[@move.event].name.start
-  (-@saves, @others_moved, place_in_file, Int(@move.shift))
+  (-@saves, @others_moved, timetable.place_in_file(@move.event), Int(@move.shift))
 }
 
 // A move that's allowed, and each event's shift once it's made.

@@ -178,6 +178,10 @@ pub inline fn Span.of(self, text: Str) -> Str { text[@start..@end] }
 
 pub fn Timetable.name(self, event: Size) -> Str { @events[event].name.of(@text) }
 
+// Events are kept in order of time. Sorting them by this gives the order in which they were
+// written.
+pub fn Timetable.place_in_file(self, event: Size) -> Size { @events[event].name.start }
+
 pub fn Timetable.find(self, name: Str) -> Size? {
   @events.find_where(event => event.name.of(@text) == name)
 }
