@@ -146,7 +146,7 @@ simd fn replay(
     saving == Saving { ..trials[k], saves: saving.saves } and saving.is_true(forecast)
   }
 
-  var gaps = [i32(-1); lanes], extra: Lateness = [0; lanes]
+  var gaps = [i32(-1); lanes], extra: LateLanes = [0; lanes]
   for k, trial in trials {
     (gaps[k], extra[k]) = (i32(trial.gap), i32(trial.shortened_by))
   }
@@ -189,13 +189,13 @@ simd fn replay(
 }
 
 // One delay's lateness in each trial.
-type Lateness = [NarrowLate; lanes]
+type LateLanes = [NarrowLate; lanes]
 
 // Only the delays that are within a link's reach are held, in a ring that can stay in the cache.
-inline fn starting_ring(forecast: Forecast, size: Size) -> List<Lateness> {
+inline fn starting_ring(forecast: Forecast, size: Size) -> List<LateLanes> {
   claim result.size == size and has_origins(forecast, result, forecast.origins.size)
 
-  var ring: List<Lateness> = List.filled(size, [0; lanes])
+  var ring: List<LateLanes> = List.filled(size, [0; lanes])
   for origin in forecast.origins {
     ring[origin.delay] = [max(ring[origin.delay][0], i32(origin.late)); lanes]
   }
@@ -204,7 +204,11 @@ inline fn starting_ring(forecast: Forecast, size: Size) -> List<Lateness> {
 }
 
 // Frees a delay's place in the ring for a later one.
-inline fn take_from(edit ring: [Lateness], at: Size, whole: ProofOnly<List<Lateness>>) -> Lateness {
+inline fn take_from(
+  edit ring: [LateLanes],
+  at: Size,
+  whole: ProofOnly<List<LateLanes>>,
+) -> LateLanes {
   require ring.size.is_power_of_two()
   proved require is_window_on(whole, ring, at), at < whole.size
   claim result == whole[at] and is_window_on(whole, ring, at + 1)
@@ -212,7 +216,7 @@ inline fn take_from(edit ring: [Lateness], at: Size, whole: ProofOnly<List<Laten
   replace(edit ring[at & (ring.size - 1)], [0; lanes])
 }
 
-inline fn add_savings(edit saves: [Int; lanes], before: NarrowLate, late: Lateness) {
+inline fn add_savings(edit saves: [Int; lanes], before: NarrowLate, late: LateLanes) {
   claim every k in 0..lanes { saves[k] == (old saves)[k] + before - late[k] }
 
   var less = [i32(0); lanes]
@@ -221,12 +225,12 @@ inline fn add_savings(edit saves: [Int; lanes], before: NarrowLate, late: Latene
 }
 
 inline fn passed_on(
-  known: Lateness,
-  late: Lateness,
+  known: LateLanes,
+  late: LateLanes,
   link: Link,
   gaps: [i32; lanes],
-  extra: Lateness,
-) -> Lateness {
+  extra: LateLanes,
+) -> LateLanes {
   claim is_passed_on(known, late, link, Changes { gaps, extra }, result)
 
   (gap, slack) = (i32(link.gap), link.slack)

@@ -167,11 +167,13 @@ pub fn Forecast.new(timetable: Timetable, incidents: [Incident], last_repeat: Si
   claim result.plain == plain and result.last_repeat == last_repeat
 
   steps = Steps(timetable)
-  held = incidents.filter(incident => incident.late > 0)
+  held = incidents
+    .filter(incident => incident.late > 0)
+    .map(incident => Incoming { event: incident.event, late: incident.late })
+
   var delays = List<Delay>()
   goes_on = follow(steps, held, last_repeat, edit delays, proof_only(plain))
-  origins =
-    held.map(incident => Origin { delay: position(delays, 0, incident.event), late: incident.late })
+  origins = held.map(entry => Origin { delay: position(delays, 0, entry.event), late: entry.late })
 
   links = find_links(steps, delays, last_repeat, proof_only(plain))
   prove are_all_origins(plain, delays, origins)
@@ -190,7 +192,7 @@ pub fn Forecast.new(timetable: Timetable, incidents: [Incident], last_repeat: Si
 // are late. Returns whether any lateness goes on past `last_repeat`.
 fn follow(
   steps: Steps,
-  held: [Incident],
+  held: [Incoming],
   last_repeat: Size,
   edit delays: List<Delay>,
   plain: ProofOnly<Day>,
@@ -251,11 +253,15 @@ fn follow(
   front.goes_on
 }
 
+// Lateness that will reach an event when its repeat begins. It comes through a gap from an earlier
+// repeat, or in the first repeat from an incident.
+data Incoming { event: Size, late: Late }
+
 // The lateness that's on its way to events that haven't been visited yet.
 data Front {
   row: List<i32>,                              // in this repeat
   agenda: Agenda,                              // the events that are late in `row`
-  entering: Map<Int, List<Incident>> = Map(),  // in later repeats
+  entering: Map<Int, List<Incoming>> = Map(),  // in later repeats
   last_repeat: Size,
   goes_on: Bool = false,  // whether there's any after the last repeat
 }
@@ -330,7 +336,7 @@ inline fn Front.raise(edit self, now: Size, step: Step, late: i32) {
     @agenda.add(step.to)
   } else if now + step.repeats <= @last_repeat {
     edit later = @entering.get_or_insert(now + step.repeats, [])
-    later.push(Incident { event: step.to, late })
+    later.push(Incoming { event: step.to, late })
   } else {
     @goes_on = true
   }

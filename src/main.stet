@@ -8,7 +8,7 @@ import ./chains_csv
 import ./forecast { Forecast, Incident }
 import ./loops
 import ./margins
-import ./moves { Landing, Move, Shift, Ties }
+import ./moves { Landing, Move, Neighbors, Shift }
 import ./overshoot
 import ./rejection { Rejection }
 import ./render
@@ -213,7 +213,7 @@ fn make_moves(timetable: Timetable, typed: [TypedMove], options: MoveOptions) {
   }
 
   landing: Landing = if options.whole_minutes { :whole_minute } else { :any_second }
-  shifts = moves.least_shifts(timetable, Ties(timetable), asked, landing) catch refusal {
+  shifts = moves.least_shifts(timetable, Neighbors(timetable), asked, landing) catch refusal {
     fail Rejection { messages: render.refusal(timetable, refusal) }
   }
 

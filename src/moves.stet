@@ -81,36 +81,37 @@ pub spec fn is_within(shift: Int, further: Int) -> Bool {
   0 <= shift <= further or further <= shift <= 0
 }
 
-// A gap, as it's seen from one of its ends.
-data Tie { other: Size, slack: Size }
+// The event at the other end of a gap, and that gap's slack.
+data Neighbor { event: Size, slack: Size }
 
 // For each event, what it may push if it moves later, and if it moves earlier.
-pub type Ties { after: List<List<Tie>>, before: List<List<Tie>> }
+pub type Neighbors { after: List<List<Neighbor>>, before: List<List<Neighbor>> }
 
-pub fn Ties.new(timetable: Timetable) -> Ties {
+pub fn Neighbors.new(timetable: Timetable) -> Neighbors {
   claim result.are_of(timetable)
 
-  var after = List.filled(timetable.events.size, List<Tie>())
-  var before = List.filled(timetable.events.size, List<Tie>())
+  var after = List.filled(timetable.events.size, List<Neighbor>())
+  var before = List.filled(timetable.events.size, List<Neighbor>())
   for done, gap in timetable.gaps {
-    invariant are_ties(timetable, after, true, done), are_ties(timetable, before, false, done)
+    invariant are_neighbors(timetable, after, true, done),
+      are_neighbors(timetable, before, false, done)
 
     slack = timetable.slack(gap)
-    after[gap.from].push(Tie { other: gap.to, slack })
-    before[gap.to].push(Tie { other: gap.from, slack })
+    after[gap.from].push(Neighbor { event: gap.to, slack })
+    before[gap.to].push(Neighbor { event: gap.from, slack })
   }
 
-  Ties { after, before }
+  Neighbors { after, before }
 }
 
 // Returns each event's shift, or fails with a Refusal.
 pub fn least_shifts(
   timetable: Timetable,
-  ties: Ties,
+  neighbors: Neighbors,
   asked: [Move],
   landing: Landing,
 ) -> List<Shift> {
-  proved require asked.all_distinct(move => move.event), ties.are_of(timetable)
+  proved require asked.all_distinct(move => move.event), neighbors.are_of(timetable)
   claim if succeeds { is_least(timetable, asked, landing, result) }
   claim if fails { not is_possible(timetable, asked, landing) }
 
@@ -148,14 +149,19 @@ pub fn least_shifts(
     invariant every at in 0..timetable.gaps.size { spread.covers(timetable, at) }
 
     if push.shift == 0 or push.shift != spread.shifts[push.event] { continue }
-    side = if push.shift > 0 { ties.after[push.event][..] } else { ties.before[push.event][..] }
-    for done, tie in side {
+    side = if push.shift > 0 {
+      neighbors.after[push.event][..]
+    } else {
+      neighbors.before[push.event][..]
+    }
+
+    for done, neighbor in side {
       invariant every at in 0..timetable.gaps.size {
         spread.covers(timetable, at)
           or any j in done..side.size { side[j].is_gap(timetable, at, push.event, push.shift > 0) }
       }
 
-      spread.pass_on(timetable, push, tie, landing, proof_only(asked))
+      spread.pass_on(timetable, push, neighbor, landing, proof_only(asked))
     }
   }
 
@@ -217,34 +223,35 @@ inline fn Spread.pass_on(
   edit self,
   timetable: Timetable,
   push: Push,
-  tie: Tie,
+  neighbor: Neighbor,
   landing: Landing,
   asked: ProofOnly<List<Move>>,
 ) {
   proved require @is_sound(timetable, asked, landing, asked.size)
   proved require push.shift != 0, push.event < @shifts.size, @shifts[push.event] == push.shift
   proved require any at in 0..timetable.gaps.size {
-    tie.is_gap(timetable, at, push.event, push.shift > 0)
+    neighbor.is_gap(timetable, at, push.event, push.shift > 0)
   }
 
   claim if fails { not is_possible(timetable, asked, landing) }
   claim @is_sound(timetable, asked, landing, asked.size), @shifts[push.event] == push.shift
   claim if succeeds {
     every at in 0..timetable.gaps.size {
-      if (old self).covers(timetable, at) or tie.is_gap(timetable, at, push.event, push.shift > 0) {
+      if (old self).covers(timetable, at)
+          or neighbor.is_gap(timetable, at, push.event, push.shift > 0) {
         @covers(timetable, at)
       }
     }
   }
 
-  (event, way, needed) = (u32(tie.other), push.way(), push.left_after(tie.slack))
+  (event, way, needed) = (u32(neighbor.event), push.way(), push.left_after(neighbor.slack))
   if needed <= way * @shifts[event] { return }
   if not @can_push(timetable, event, way) { fail @blame(timetable, push.event, event) }
   match landing {
     :any_second => @set(Push { event, shift: i32(way * needed) }, push.event)
     :whole_minute => {
       rounded = to_whole_minute(timetable.events[event].time, way, needed)
-      proof rounding_is_forced(self, timetable, asked, push, tie, rounded)
+      proof rounding_is_forced(self, timetable, asked, push, neighbor, rounded)
       @set_rounded(event, way, rounded, push.event)
     }
   }

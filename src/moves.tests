@@ -9,7 +9,7 @@ fn shifts_for(
   landing: Landing = :any_second,
 ) -> List<Int> {
   all = asked.map(((event, shift)) => Move { event, shift: i32(shift) })
-  least_shifts(timetable, Ties(timetable), all, landing).map(shift => Int(shift))
+  least_shifts(timetable, Neighbors(timetable), all, landing).map(shift => Int(shift))
 }
 
 // Nothing is in the way of moves that are made.

@@ -26,15 +26,15 @@ pub fn counts(
   job_size = max(departures.size.ceil_div(jobs).round_up(lanes), min_job_size)
   var found = List.filled(departures.size, u32(0))
   found.parallel_chunks(job_size, (start, edit part) => {
-    var spread = Spread(steps.events(), late)
+    var band = SparseBand(steps.events(), late)
     for at in 0..part.size by lanes {
       size = min(lanes, part.size - at)
       origins = departures[start + at..start + at + size]
-      if spread.follow(steps, origins, max_work) {
-        part[at..at + size].copy_from(spread.take_counts(timetable)[..size])
+      if band.follow(steps, origins, max_work) {
+        part[at..at + size].copy_from(band.take_counts(timetable)[..size])
       } else {
         part[at..at + size].copy_from(search_counts(timetable, steps, origins, late))
-        spread = Spread(steps.events(), late)
+        band = SparseBand(steps.events(), late)
       }
     }
   })
@@ -79,7 +79,7 @@ fn search_counts(timetable: Timetable, steps: Steps, origins: [u32], late: Secon
 }
 
 // A band of rows, with columns only for the events that have been reached.
-type Spread {
+type SparseBand {
   absorbed: Weight,      // a chain that's this light passes no lateness on
   columns: List<Lanes>,  // the first stands for every event that hasn't been reached
   column_of: List<u32>,
@@ -87,9 +87,9 @@ type Spread {
   agenda: Agenda,
 }
 
-fn Spread.new(events: Size, late: Seconds) -> Spread {
+fn SparseBand.new(events: Size, late: Seconds) -> SparseBand {
   absorbed: Weight = i32(-late)
-  Spread {
+  SparseBand {
     absorbed,
     columns: [[absorbed; lanes]],
     column_of: List.filled(events, 0),
@@ -99,7 +99,7 @@ fn Spread.new(events: Size, late: Seconds) -> Spread {
 }
 
 // Returns false, with the band unfinished, if it would take more than `max_work` steps.
-simd fn Spread.follow(edit self, steps: Steps, origins: [u32], max_work: Int) -> Bool {
+simd fn SparseBand.follow(edit self, steps: Steps, origins: [u32], max_work: Int) -> Bool {
   for lane, origin in origins {
     var start = no_chains
     start[lane] = 0
@@ -118,7 +118,7 @@ simd fn Spread.follow(edit self, steps: Steps, origins: [u32], max_work: Int) ->
   true
 }
 
-inline fn Spread.pass_on(edit self, steps: Steps, event: Size, weights: Lanes) {
+inline fn SparseBand.pass_on(edit self, steps: Steps, event: Size, weights: Lanes) {
   for step in steps.leaving(event) {
     column = @column_of[step.to]
     raised = maxplus.raised(@columns[column], weights, step.weight)
@@ -135,7 +135,7 @@ inline fn Spread.pass_on(edit self, steps: Steps, event: Size, weights: Lanes) {
 }
 
 // Returns how many departures each lane has reached, and makes the band ready for other origins.
-simd fn Spread.take_counts(edit self, timetable: Timetable) -> [u32; lanes] {
+simd fn SparseBand.take_counts(edit self, timetable: Timetable) -> [u32; lanes] {
   var held_up = [u32(0); lanes]
   for event in @reached {
     weights = @columns[replace(edit @column_of[event], 0)]

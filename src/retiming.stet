@@ -6,7 +6,7 @@ import ./exposure { Exposure, Shifts }
 import ./forecast { Forecast, Incident, day_with, is_on_time_after }
 import ./maxplus { lanes }
 import ./moved_day { are_within_reach, is_shifted }
-import ./moves { Move, Shift, Ties, is_least, is_possible }
+import ./moves { Move, Neighbors, Shift, is_least, is_possible }
 import ./times { Seconds }
 import ./timetable { Timetable }
 
@@ -85,11 +85,11 @@ pub fn Retiming.new(
     () => days.all(day => Forecast(timetable, day, last_repeat).recovers),
   )
 
-  ties = Ties(timetable)
+  neighbors = Neighbors(timetable)
   trials = all_moves(timetable, length)
   asked: ProofOnly<Question> = proof_only(question)
   batches = parallel.filled_by(trials.size.ceil_div(lanes), batch => {
-    try_moves(timetable, ties, exposures, trials.chunk_up_to(batch, lanes), asked)
+    try_moves(timetable, neighbors, exposures, trials.chunk_up_to(batch, lanes), asked)
   })
 
   var best_first = batches.map(batch => batch.helpful).flatten()
@@ -162,13 +162,13 @@ data Batch { helpful: List<Proposal>, out_of_range: Size }
 
 fn try_moves(
   timetable: Timetable,
-  ties: Ties,
+  neighbors: Neighbors,
   exposures: [Exposure],
   trials: [Move],
   question: ProofOnly<Question>,
 ) -> Batch {
   require trials.size <= lanes
-  proved require ties.are_of(timetable), question.timetable == timetable
+  proved require neighbors.are_of(timetable), question.timetable == timetable
   proved require every move in trials { question.is_answered_by(exposures, move.shift.abs()) }
   claim every proposal in result.helpful {
     question.is_helped_by(proposal) and trials.has(proposal.move)
@@ -184,7 +184,7 @@ fn try_moves(
         or any made in allowed { made.move == trials[i] }
     }
 
-    shifts = moves.least_shifts(timetable, ties, [move], :any_second) catch refusal {
+    shifts = moves.least_shifts(timetable, neighbors, [move], :any_second) catch refusal {
       if refusal.is_for_range() { out_of_range += 1 }
       continue
     }

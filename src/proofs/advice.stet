@@ -4,7 +4,7 @@
 part of advice
 
 // The gap that each lane shortens, and by how much.
-spec data Changes { gaps: [i32; lanes], extra: Lateness }
+spec data Changes { gaps: [i32; lanes], extra: LateLanes }
 
 spec fn changed_day(forecast: Forecast, changes: Changes, lane: Int) -> Day {
   require 0 <= lane < lanes
@@ -49,7 +49,7 @@ spec fn is_in_reach(forecast: Forecast, ring_size: Int) -> Bool {
     and every link in forecast.links { link.to - link.from < ring_size }
 }
 
-const on_time: Lateness = [0; lanes]
+const on_time: LateLanes = [0; lanes]
 
 spec fn slot(at: Int, ring_size: Int) -> Int {
   opaque
@@ -60,7 +60,7 @@ spec fn slot(at: Int, ring_size: Int) -> Int {
   at % ring_size
 }
 
-spec fn is_window_on(whole: [Lateness], ring: [Lateness], first: Int) -> Bool {
+spec fn is_window_on(whole: [LateLanes], ring: [LateLanes], first: Int) -> Bool {
   opaque
 
   first >= 0 and ring.size > 0 and every at in first..whole.size {
@@ -69,11 +69,11 @@ spec fn is_window_on(whole: [Lateness], ring: [Lateness], first: Int) -> Bool {
 }
 
 proof fn stores_in_window(
-  whole: [Lateness],
-  ring: [Lateness],
+  whole: [LateLanes],
+  ring: [LateLanes],
   first: Int,
   to: Int,
-  late: Lateness,
+  late: LateLanes,
 ) {
   require is_window_on(whole, ring, first), 0 <= first <= to < first + ring.size, to < whole.size
 
@@ -82,12 +82,12 @@ proof fn stores_in_window(
     and is_window_on(whole.with_item_at(to, late), stored, first)
 }
 
-spec fn unrolled(ring: [Lateness], size: Int) -> [Lateness] {
+spec fn unrolled(ring: [LateLanes], size: Int) -> [LateLanes] {
   range_list(0, size).map(at => ring.get(at) else on_time)
 }
 
 // Whether the ring has the first `count` origins, and nothing that isn't an incident's.
-spec fn has_origins(forecast: Forecast, ring: [Lateness], count: Int) -> Bool {
+spec fn has_origins(forecast: Forecast, ring: [LateLanes], count: Int) -> Bool {
   count <= forecast.origins.size
     and (every at, late in ring {
       late[0] <= held(forecast, at) and every k in 0..lanes { late[k] == late[0] }
@@ -104,11 +104,11 @@ spec fn absorbed(link: Link, changes: Changes, lane: Int) -> Int {
 }
 
 spec fn is_passed_on(
-  known: Lateness,
-  late: Lateness,
+  known: LateLanes,
+  late: LateLanes,
   link: Link,
   changes: Changes,
-  after: Lateness,
+  after: LateLanes,
 ) -> Bool {
   every k in 0..lanes {
     after[k] == max(known[k], late[k] - absorbed(link, changes, k))
@@ -116,7 +116,7 @@ spec fn is_passed_on(
 }
 
 // Whether `whole` has the incidents, and what the first `count` links pass on.
-spec fn has_followed(forecast: Forecast, changes: Changes, whole: [Lateness], count: Int) -> Bool {
+spec fn has_followed(forecast: Forecast, changes: Changes, whole: [LateLanes], count: Int) -> Bool {
   whole.size == forecast.delays.size
     and 0 <= count <= forecast.links.size
     and every lane in 0..lanes { lane_has_followed(forecast, changes, whole, count, lane) }
@@ -125,7 +125,7 @@ spec fn has_followed(forecast: Forecast, changes: Changes, whole: [Lateness], co
 spec fn lane_has_followed(
   forecast: Forecast,
   changes: Changes,
-  whole: [Lateness],
+  whole: [LateLanes],
   count: Int,
   lane: Int,
 ) -> Bool {
@@ -144,7 +144,7 @@ spec fn lane_has_followed(
     }
 }
 
-proof fn starts_right(forecast: Forecast, changes: Changes, ring: [Lateness]) {
+proof fn starts_right(forecast: Forecast, changes: Changes, ring: [LateLanes]) {
   require has_origins(forecast, ring, forecast.origins.size), ring.size > 0
 
   spec whole = unrolled(ring, forecast.delays.size)
@@ -168,10 +168,10 @@ proof fn leads_forward(forecast: Forecast, at: Int) {
 proof fn follows_link(
   forecast: Forecast,
   changes: Changes,
-  whole: [Lateness],
+  whole: [LateLanes],
   count: Int,
-  late: Lateness,
-  after: Lateness,
+  late: LateLanes,
+  after: LateLanes,
 ) {
   require has_followed(forecast, changes, whole, count), count < forecast.links.size
 
@@ -194,7 +194,7 @@ proof fn follows_link(
   }
 }
 
-proof fn is_final(forecast: Forecast, changes: Changes, whole: [Lateness], count: Int, at: Int) {
+proof fn is_final(forecast: Forecast, changes: Changes, whole: [LateLanes], count: Int, at: Int) {
   require has_followed(forecast, changes, whole, count), 0 <= at < whole.size
   require every j in count..forecast.links.size { forecast.links[j].from >= at }
   claim every lane in 0..lanes { whole[at][lane] == changed(forecast, changes, lane, at) } by {

@@ -2,14 +2,14 @@
 // for an event than that does, and it has all of it once the event's cause has been visited.
 part of forecast
 
-spec fn greatest(entries: [Incident], event: Int) -> Int {
+spec fn greatest(entries: [Incoming], event: Int) -> Int {
   claim result >= 0
 
   last = entries.last() else return 0
   max(greatest(entries[..entries.size - 1], event), if last.event == event { last.late } else { 0 })
 }
 
-proof fn is_greatest(entries: [Incident], event: Int) {
+proof fn is_greatest(entries: [Incoming], event: Int) {
   spec found = greatest(entries, event)
   claim every entry in entries {
     if entry.event == event { entry.late <= found }
@@ -18,7 +18,7 @@ proof fn is_greatest(entries: [Incident], event: Int) {
   claim found == 0 or any entry in entries { entry.event == event and entry.late == found }
 }
 
-spec fn are_the_holds(plain: Day, held: [Incident]) -> Bool {
+spec fn are_the_holds(plain: Day, held: [Incoming]) -> Bool {
   (every entry in held { 0 < entry.late <= plain.held(entry.event, 0) })
     and every hold in plain.holds {
       hold.late <= 0 or any entry in held { entry.event == hold.event and entry.late == hold.late }
@@ -88,7 +88,7 @@ spec fn Front.has_reached(self, plain: Day, now: Int, next: Int) -> Bool {
   }
 }
 
-proof fn starts_right(plain: Day, front: Front, held: [Incident]) {
+proof fn starts_right(plain: Day, front: Front, held: [Incoming]) {
   require plain.shortened_by == 0, are_the_holds(plain, held), not front.goes_on
   require front.row.size == plain.timetable.events.size, every late in front.row { late == 0 }
   require front.entering.get(0) is some(entries) and entries == held

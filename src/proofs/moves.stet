@@ -2,35 +2,40 @@
 // answer shifts it, and each gap that's broken has an end that's still waiting to push the other.
 part of moves
 
-// Whether this stands for the gap at a position, as it's seen from `event`.
-spec fn Tie.is_gap(self, timetable: Timetable, at: Int, event: Int, is_after: Bool) -> Bool {
+// Whether this stands for the gap at a position, as it's seen from the event `near`.
+spec fn Neighbor.is_gap(self, timetable: Timetable, at: Int, near: Int, is_after: Bool) -> Bool {
   gap = timetable.gaps.get(at) else return false
   @slack == timetable.slack_at(at)
     and if is_after {
-      gap.from == event and gap.to == @other
+      gap.from == near and gap.to == @event
     } else {
-      gap.to == event and gap.from == @other
+      gap.to == near and gap.from == @event
     }
 }
 
-// Whether every tie is a gap, and each of the first `count` gaps has a tie.
-spec fn are_ties(timetable: Timetable, ties: [List<Tie>], is_after: Bool, count: Int) -> Bool {
-  ties.size == timetable.events.size
+// Whether every neighbor stands for a gap, and each of the first `count` gaps has one.
+spec fn are_neighbors(
+  timetable: Timetable,
+  neighbors: [List<Neighbor>],
+  is_after: Bool,
+  count: Int,
+) -> Bool {
+  neighbors.size == timetable.events.size
     and count <= timetable.gaps.size
-    and (every event in 0..ties.size {
-      every tie in ties[event] {
-        any at in 0..count { tie.is_gap(timetable, at, event, is_after) }
+    and (every event in 0..neighbors.size {
+      every neighbor in neighbors[event] {
+        any at in 0..count { neighbor.is_gap(timetable, at, event, is_after) }
       }
     })
     and every at in 0..count {
       event = if is_after { timetable.gaps[at].from } else { timetable.gaps[at].to }
-      any tie in ties[event] { tie.is_gap(timetable, at, event, is_after) }
+      any neighbor in neighbors[event] { neighbor.is_gap(timetable, at, event, is_after) }
     }
 }
 
-pub spec fn Ties.are_of(self, timetable: Timetable) -> Bool {
-  are_ties(timetable, @after, true, timetable.gaps.size)
-    and are_ties(timetable, @before, false, timetable.gaps.size)
+pub spec fn Neighbors.are_of(self, timetable: Timetable) -> Bool {
+  are_neighbors(timetable, @after, true, timetable.gaps.size)
+    and are_neighbors(timetable, @before, false, timetable.gaps.size)
 }
 
 pub spec fn is_bounded(asked: [Move], shifts: [Shift]) -> Bool {
@@ -99,16 +104,19 @@ proof fn rounding_is_forced(
   timetable: Timetable,
   asked: [Move],
   push: Push,
-  tie: Tie,
+  neighbor: Neighbor,
   rounded: Int,
 ) {
-  spec event = tie.other
+  spec event = neighbor.event
   spec way = push.way()
-  spec needed = push.left_after(tie.slack)
+  spec needed = push.left_after(neighbor.slack)
 
   require spread.is_sound(timetable, asked, :whole_minute, asked.size)
   require push.shift != 0, push.event < spread.shifts.size, spread.shifts[push.event] == push.shift
-  require any at in 0..timetable.gaps.size { tie.is_gap(timetable, at, push.event, push.shift > 0) }
+  require any at in 0..timetable.gaps.size {
+    neighbor.is_gap(timetable, at, push.event, push.shift > 0)
+  }
+
   require event < spread.shifts.size, spread.pushers[event] != event
   require 0 <= way * spread.shifts[event] < needed <= rounded < needed + 60
   require (timetable.events[event].time + way * rounded) % 60 == 0
