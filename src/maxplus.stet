@@ -1,6 +1,7 @@
-// Tables of whole numbers, multiplied with addition in place of multiplication and maximum in place
-// of addition. If a table holds the weights of single steps, its square holds the heaviest chains
-// of two steps.
+// The arithmetic of max-plus products, which have addition in place of multiplication and maximum
+// in place of addition. Multiplying the weights of some chains by a table of single steps gives the
+// heaviest chains that are one step longer. The modules that hold such tables make their products
+// from the terms here.
 import masks
 
 // The entry for "there's no chain". It's half of i32's range, so that two entries can be added in a

@@ -27,7 +27,8 @@ pub fn parse(take text: Text, piece_size: Size = 32 * 1024) -> Draft {
   Draft { period, events, gaps, text }
 }
 
-// Two marks at the start are passed over, as they always have been.
+// Some editors begin a file with a byte order mark, and a tool that takes the mark for text may
+// save another in front of it. Neither can be seen, so both are passed over.
 fn first_line_start(text: Str) -> Size {
   text.size - text.trim_prefix(byte_order_mark).trim_prefix(byte_order_mark).size
 }
@@ -57,7 +58,7 @@ fn parse_in_pieces(text: Str, piece_size: Size) -> (Period, List<Event>, List<Ga
   parallel.parts(edit gaps, gaps_before, (at, edit part) => {
     var line = Line(text, spans[at].start, lines_before[at])
     for edit gap in part {
-      while not line.next_begins_with('g') { line.skip() }
+      while not is_gap_next(line) { line.skip() }
       line.advance()
       if keyword(line) is not :gap { fail Unsound {} }
       gap = parse_gap(line, name => names.find(name))
@@ -66,6 +67,11 @@ fn parse_in_pieces(text: Str, piece_size: Size) -> (Period, List<Event>, List<Ga
 
   (period, events, gaps)
 }
+
+// Lets the first pass count the gaps without splitting them into words.
+// One letter is enough because no other keyword begins with g. Any other line that does is a
+// mistake, and the second pass refuses it when it reads the whole keyword.
+inline fn is_gap_next(line: Line) -> Bool { line.next_begins_with('g') }
 
 fn cut_into_pieces(text: Str, piece_size: Size) -> List<Span> {
   var spans = List<Span>(), start = first_line_start(text)
@@ -82,7 +88,7 @@ fn cut_into_pieces(text: Str, piece_size: Size) -> List<Span> {
 fn parse_all_but_gaps(text: Str, span: Span) -> Piece {
   var piece = Piece {}, line = Line(text, span.start, 0)
   while line.next_start < span.end {
-    if line.next_begins_with('g') {
+    if is_gap_next(line) {
       piece.gap_count += 1
       line.skip()
       continue

@@ -72,6 +72,11 @@ expect mistake_in("gap a b 1m\ngap a a 1m \"") == "4: the reason has no closing 
 expect mistake_in("arrive a 9:00\nleave") == "3: there's already an event a"
 expect mistake_in("gaps a a 1m +1") == "3: expected repeat, depart, arrive or gap"
 
+test "up to two byte order marks are passed over" {
+  expect parse(byte_order_mark.repeat(each(0, 1, 2)) + "repeat 1m").period == 60
+  expect parse(byte_order_mark.repeat(3) + "repeat 1m") fails Mistake { line: 1, .. }
+}
+
 test "an indented line isn't lost" {
   indent = each(" ", "\t", " \t ")
   draft = parse("{indent}repeat 10m\n{indent}depart a 9:00\n{indent}gap a a 1m +1")

@@ -210,7 +210,7 @@ fn side_by_side(allowed: [Made], events: Size) -> List<Shifts> {
 
   var all: List<Shifts> = List.filled(events, [0; lanes])
   for k, made in allowed {
-    invariant all.size == events and is_filled(all, allowed, k, 0)
+    invariant all.size == events and is_filled(all, allowed, k)
 
     for event, shift in made.shifts {
       if shift != 0 { all[event][k] = shift }

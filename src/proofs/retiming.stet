@@ -39,11 +39,11 @@ proof fn saves_truly(question: Question, exposures: [Exposure], made: Made, save
   }
 }
 
-// Whether the shifts have been copied as far as this lane and event, and the rest are still 0.
-spec fn is_filled(all: [Shifts], allowed: [Made], lane: Int, event: Int) -> Bool {
+// Whether the shifts have been copied into the first `count` lanes, and the rest are still 0.
+spec fn is_filled(all: [Shifts], allowed: [Made], count: Int) -> Bool {
   every e in 0..all.size {
     every k in 0..lanes {
-      if forecast.is_before(k, e, lane, event) {
+      if k < count {
         k < allowed.size and e < allowed[k].shifts.size and all[e][k] == allowed[k].shifts[e]
       } else {
         all[e][k] == 0
