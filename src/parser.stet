@@ -68,9 +68,9 @@ fn parse_in_pieces(text: Str, piece_size: Size) -> (Period, List<Event>, List<Ga
   (period, events, gaps)
 }
 
-// Lets the first pass count the gaps without splitting them into words.
-// One letter is enough because no other keyword begins with g. Any other line that does is a
-// mistake, and the second pass refuses it when it reads the whole keyword.
+// Lets the first pass count the gaps without splitting them into words. One letter is enough, since
+// no other keyword begins with g. Any other line that does is a mistake, which the second pass
+// finds when it reads the whole keyword.
 inline fn is_gap_next(line: Line) -> Bool { line.next_begins_with('g') }
 
 fn cut_into_pieces(text: Str, piece_size: Size) -> List<Span> {
