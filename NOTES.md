@@ -31,7 +31,6 @@
 - The CSV of `chains` is for programs, so names are written as they are, even those that a spreadsheet would take for a date or a formula.
 
 ### Moves
-- An incident or a move whose event's name begins with `-` has to come after `--`.
 - A move of more than 168h is a wrong argument, and not a refusal. One of `+0s` or `-0s` is allowed even on a fixed event.
 - A refusal gives the first of these reasons that applies: a fixed event is moved, there's a conflict, or times are out of range or pushed without end. The last names every such event, with no amount for one that's pushed without end, or by 2^30 seconds. But if a named or fixed time is in the way of a loop without end, it names only events on one such loop, and if there's a true conflict as well, either may be given.
 - `--whole-minutes` rounds the time in the file, so if `repeat` has seconds, later repeats have them too.
