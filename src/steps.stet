@@ -113,8 +113,10 @@ inline fn row_ends(timetable: Timetable) -> List<u32> {
 
   proof rows_add_up(gaps, gaps.size, 0)
   for event in 1..ends.size {
-    // Entries from `event` on are still the rows' sizes, and those before it are their ends.
+    // Entries from `event` on are still the rows' sizes.
     invariant every e in event..ends.size { ends[e] == row_size(gaps, gaps.size, e) }
+
+    // Those before it are their ends.
     invariant every e in 0..event { ends[e] == row_start(ends, e) + row_size(gaps, gaps.size, e) }
     invariant ends[event - 1] == gaps.count(gap => gap.from < event)
     invariant every e in 0..event {

@@ -146,6 +146,7 @@ proof fn skips_to(plain: Day, front: Front, delays: [Delay], now: Int, next: Int
       }
     }
   } by {
+    // A late event's cause is at least as late.
     day.has_cause(plain, e, r)
   }
 
@@ -184,7 +185,10 @@ proof fn visits(
       }
     }
   } by {
+    // Its lateness is its cause's, less the slack of the gap between them.
     day.has_cause(plain, e, r)
+
+    // That gap leaves this event, so it's one of the row's steps.
     prove any step in steps.row(event) { step.gap == plain.cause(e, r) }
   }
 }
